@@ -1,8 +1,10 @@
 // Every grain in the world, and the only ways to move one. Other modules decide what should move
 // and where, but can't write these fields, so the rules here hold whatever they do.
+import ./clod { Clod }
 import ./flight { Flight }
 import ./grain { Grain, Soil }
 import ./surface { Surface, TrailSurface, column_count, first_bike_pile, pile_count }
+import ./tooth { Tooth }
 
 pub data Flying { grain: Grain, flight: Flight }
 
@@ -78,6 +80,48 @@ pub fn Grains.steer(edit self, number: Size, flight: Flight) {
   claim keeps_every_soil(old self, self) and keeps_stuck_grains(old self, self)
 
   @air[number].flight = flight
+}
+
+// This is the only way off a tire or the fender. If the force beats the clod's stickiness, its
+// grains fly off as `launch` says for each one's pile and layer.
+pub fn Grains.let_go(
+  edit self,
+  clod: Clod,
+  tooth: Tooth,
+  force: Int,
+  launch: pure fn(Int, Int) -> Flight,
+) {
+  require clod.surface is not :ground
+  spec start = clod.surface.first + clod.first
+  spec end = clod.surface.first + clod.end
+  spec is_beaten = force > clod.stickiness(old self, tooth)
+
+  claim keeps_every_soil(old self, self)
+  claim is_beaten or identical(self, old self)
+  claim every index, pile in old @piles {
+    @piles[index].size
+      == if is_beaten and start <= index < end { min(pile.size, clod.base) } else { pile.size }
+  }
+
+  if force <= clod.stickiness(self, tooth) { return }
+  for at in clod.first..clod.end {
+    @strip(clod.surface.first + at, clod.base, layer => launch(at, layer))
+  }
+}
+
+// Throws all but the lowest `base` grains of a pile into the air.
+fn Grains.strip(edit self, index: Int, base: Size, launch: pure fn(Int) -> Flight) {
+  require column_count <= index < pile_count
+  claim keeps_every_soil(old self, self)
+  claim every other, pile in old @piles {
+    @piles[other].size == if other == index { min(pile.size, base) } else { pile.size }
+  }
+
+  while @piles[index].size > base {
+    flight = launch(@piles[index].size - 1)
+    grain = @piles[index].pop() else panic("the pile is above its base")
+    @air.push(Flying { grain, flight })
+  }
 }
 
 pub data Tally { ground: Int, tires: Int, air: Int, fender: Int }

@@ -1,0 +1,60 @@
+// A clod is a lump of the mud that's stuck to a tire or the fender.
+import ./grains { Grains }
+import ./surface { Surface }
+import ./tooth { Tooth }
+
+const widest_clod = 9
+
+// It takes in the piles from `first` up to `end`, apart from the lowest `base` grains of each.
+pub data Clod { surface: Surface, first: Size, end: Size, base: Size }
+  where first < end <= surface.size
+
+// The clod that would break away at this grain. It spreads both ways for as far as the grains in
+// that layer are damp enough to bond.
+pub fn Clod.around(grains: Grains, surface: Surface, at: Int, base: Size) -> Clod {
+  var first = at.floor_mod(surface.size), end = first + 1
+  for _ in 0..widest_clod / 2 {
+    if first > 0 and are_bonded(grains, surface, first - 1, base) { first -= 1 }
+    if end < surface.size and are_bonded(grains, surface, end - 1, base) { end += 1 }
+  }
+
+  Clod { surface, first, end, base }
+}
+
+// Whether the grain in this layer of a pile is bonded to the one in the next pile.
+fn are_bonded(grains: Grains, surface: Surface, at: Int, layer: Size) -> Bool {
+  here = grains.pile(surface, at).get(layer) else return false
+  next = grains.pile(surface, at + 1).get(layer) else return false
+  here.stickiness() > 0 and next.stickiness() > 0
+}
+
+pub fn Clod.size(self, grains: Grains) -> Int {
+  var size = 0
+  for at in @first..@end { size += max(grains.pile(@surface, at).size - @base, 0) }
+  size
+}
+
+// A clod is held by each face that touches rubber or other mud. A narrow groove has more wall for
+// the mud that's in it, which is why it clogs.
+pub fn Clod.stickiness(self, grains: Grains, tooth: Tooth) -> Int {
+  claim result >= 0
+
+  var total = 0
+  for at in @first..@end {
+    pile = grains.pile(@surface, at)
+    (left, right) = (@wall_height(grains, tooth, at - 1), @wall_height(grains, tooth, at + 1))
+    for layer in @base..pile.size {
+      level = tooth.height_at(at) + layer
+      faces = Int(layer == @base) + Int(level < left) + Int(level < right)
+      total += faces * pile[layer].stickiness()
+    }
+  }
+
+  total
+}
+
+// How high the rubber and mud would stand at a sector once this clod had gone.
+fn Clod.wall_height(self, grains: Grains, tooth: Tooth, at: Int) -> Int {
+  mud = grains.pile(@surface, at).size
+  tooth.height_at(at) + (if @first <= at < @end { min(mud, @base) } else { mud })
+}
