@@ -1,11 +1,12 @@
 // One grain. The world is measured in grains, so each is one unit wide, and y runs up.
 
-// `tack` says how well a soil sticks once it's damp.
-pub table Soil | tack: Size {
-  loam         | 36
-  clay         | 100
-  gravel       | 14
-  water        | 0
+// `tack` says how well a soil sticks once it's damp. `friction` is the percentage of a load that
+// rubber can turn into grip on it, and `shear` is the force that a grain gives to a knob's edge.
+pub table Soil | tack: Size | friction: Size | shear: Size {
+  loam         | 36         | 75             | 1500
+  clay         | 100        | 36             | 1700
+  gravel       | 14         | 58             | 900
+  water        | 0          | 0              | 0
 }
 
 pub const soaked = 10
