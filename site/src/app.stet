@@ -3,6 +3,7 @@ import browser
 import gpu
 import graphics
 import ./draw/scene
+import ./tooth
 import ./world { World }
 
 var screen: HTMLCanvasElement? = none
@@ -24,7 +25,7 @@ task find_gpu {
 task play {
   run while @has_gpu == true and @screen is some(canvas)
 
-  world = World(1)
+  world = World(1, tooth.blocks)
   loop {
     _ = await Window.next_frame()
     graphics.resize_to_display(canvas)

@@ -1,12 +1,15 @@
 // One grain. The world is measured in grains, so each is one unit wide, and y runs up.
 
-// `tack` says how well a soil sticks once it's damp. `friction` is the percentage of a load that
-// rubber can turn into grip on it, and `shear` is the force that a grain gives to a knob's edge.
-pub table Soil | tack: Size | friction: Size | shear: Size {
-  loam         | 36         | 75             | 1500
-  clay         | 100        | 36             | 1700
-  gravel       | 14         | 58             | 900
-  water        | 0          | 0              | 0
+// - `tack` says how well a soil sticks once it's damp.
+// - `friction` is the percentage of a load that rubber can turn into grip on it.
+// - `shear` is the force that a grain gives to the edge of a knob.
+// - `bearing` is the force with which a grain pushes back when it's pressed in by its own height.
+// - `steepest` is the tallest step that it can stand in.
+pub table Soil | tack: Size | friction: Size | shear: Size | bearing: F32 | steepest: Int {
+  loam         | 36         | 75             | 1500        | 3200         | 4
+  clay         | 100        | 36             | 1700        | 2000         | 7
+  gravel       | 14         | 58             | 900         | 4200         | 2
+  water        | 0          | 0              | 0           | 0            | 0
 }
 
 pub const soaked = 10

@@ -10,6 +10,10 @@ pub data Tooth { heights: [KnobHeight; tooth_width] }
 
 pub const slick = Tooth { heights: [0; tooth_width] }
 
+pub const blocks = Tooth { heights: [0, 0, 0, 0, 5, 6, 6, 6, 6, 5, 0, 0, 0, 0] }
+
+pub fn Tooth.tallest(self) -> KnobHeight { @heights.max() else 0 }
+
 pub fn Tooth.height_at(self, sector: Int) -> KnobHeight { @heights[sector.floor_mod(tooth_width)] }
 
 // The tread has no seam.

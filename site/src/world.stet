@@ -1,11 +1,38 @@
 // The whole world, which knows nothing of the page or the GPU.
 import random
+import ./bike { Bike }
 import ./grains { Grains }
+import ./slump { slump }
+import ./tooth { Tooth }
 import ./trail
 
-pub type World { pub readonly grains: Grains, rng: random.Rng }
+pub const step_seconds: F32 = 1.0 / 60.0
+const bike_steps = 6
+const trailhead: F32 = 60
 
-pub fn World.new(seed: Int) -> World {
+// The ground is only kept moving for this many columns on each side of the bike.
+const lively_reach = 500
+
+pub type World {
+  pub readonly grains: Grains,
+  pub readonly bike: Bike,
+  pub readonly time: F64 = 0.0,
+  rng: random.Rng,
+}
+
+pub fn World.new(seed: Int, tooth: Tooth) -> World {
   var rng = random.new(seed)
-  World { grains: trail.lay(edit rng), rng }
+  grains = trail.lay(edit rng)
+  World { bike: Bike(grains, tooth, trailhead), grains, rng }
+}
+
+// The throttle runs from 0 to 1.
+pub fn World.step(edit self, throttle: F32) {
+  @time += step_seconds
+  for _ in 0..bike_steps {
+    @bike.step(edit @grains, throttle, step_seconds / F32(bike_steps))
+  }
+
+  column = trail.column_at(@bike.rear.hub.x)
+  slump(edit @grains, column - lively_reach, column + lively_reach, edit @rng)
 }

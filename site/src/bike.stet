@@ -1,0 +1,98 @@
+// The bike is two wheels, which its frame keeps a fixed distance apart. She drives the rear one.
+import shading { Vec2, vec2 }
+import ./flight { gravity }
+import ./grains { Grains }
+import ./grip
+import ./patch { Footing, Patch }
+import ./surface { Surface }
+import ./tooth { Tooth }
+import ./trail
+import ./wheel { Wheel, casing_radius }
+
+pub const wheelbase: F32 = 150
+
+// The throttle asks for a share of this speed at the rim, and she pushes harder the further the
+// wheel is below it.
+pub const top_rim_speed: F32 = 500
+const push_per_speed: F32 = 190
+const hardest_push: F32 = 48_000
+
+// A wheel is as hard to spin up as this mass would be, if it were all at the rim.
+const rim_mass: F32 = 22
+const air_drag: F32 = 0.0004
+
+// A tire that slips faster than this is spinning.
+pub const spinning_slip: F32 = 25
+
+pub data Bike { rear: Wheel, front: Wheel }
+
+// A bike that's at rest just above the ground, with its rear wheel over x.
+pub fn Bike.new(grains: Grains, tooth: Tooth, x: F32) -> Bike {
+  Bike {
+    rear: standing_wheel(grains, :rear_tire, tooth, 130, x),
+    front: standing_wheel(grains, :front_tire, tooth, 70, x + wheelbase),
+  }
+}
+
+fn standing_wheel(grains: Grains, surface: Surface, tooth: Tooth, mass: F32, x: F32) -> Wheel {
+  height = F32(trail.ground_height(grains, trail.column_at(x)) + tooth.tallest()) + casing_radius
+  Wheel { surface, tooth, mass, hub: vec2(x, height) }
+}
+
+// The direction from the rear hub to the front one.
+pub fn Bike.heading(self) -> Vec2 { (@front.hub - @rear.hub).normalize_or_zero() }
+
+pub fn Bike.speed(self) -> F32 { @rear.velocity.dot(@heading()) }
+
+// How much faster the rear tire is turning than it's traveling.
+pub fn Bike.slip(self) -> F32 { @rear.rim_speed() - @speed() }
+
+// The step has to be short enough that a tire moves by about one grain.
+pub fn Bike.step(edit self, edit grains: Grains, throttle: F32, seconds: F32) {
+  push = ((throttle * top_rim_speed - @rear.rim_speed()) * push_per_speed).clamp(0, hardest_push)
+  @rear.spin += push / rim_mass / @rear.radius() * seconds
+
+  heading = @heading()
+  roll(edit @rear, edit grains, heading, seconds)
+  roll(edit @front, edit grains, heading, seconds)
+
+  // The freewheel's ratchet and her feet keep the rear wheel from turning backward.
+  @rear.spin = max(@rear.spin, 0)
+  @hold_wheels_apart(seconds)
+  @rear.advance(seconds)
+  @front.advance(seconds)
+}
+
+fn roll(edit wheel: Wheel, edit grains: Grains, heading: Vec2, seconds: F32) {
+  var patch = Patch.under(wheel, grains)
+  slip = wheel.rim_speed() - wheel.velocity.dot(heading)
+  drag = wheel.velocity * (wheel.velocity.length() * air_drag)
+  wheel.velocity -= (vec2(0, gravity) + drag) * seconds
+  stand(edit wheel, patch.footing(wheel, grains, slip), seconds)
+  patch.squeeze(edit grains, slip > spinning_slip)
+}
+
+// This is the only place where a wheel's spin can turn into travel.
+fn stand(edit wheel: Wheel, footing: Footing, seconds: F32) {
+  claim if footing.contacts.is_empty() { identical(wheel, old wheel) }
+
+  if footing.contacts.is_empty() { return }
+  wheel.velocity += footing.support * (seconds / wheel.mass)
+
+  forward = -footing.support.normalize_or_zero().perpendicular()
+  slip = wheel.rim_speed() - wheel.velocity.dot(forward)
+  needed = slip / (seconds / wheel.mass + seconds / rim_mass)
+  force = F32(grip.grip(footing.contacts, needed.to_int_clamped(-1_000_000, 1_000_000)))
+  wheel.velocity += forward * (force * seconds / wheel.mass)
+  wheel.spin -= force * seconds / rim_mass / wheel.radius()
+}
+
+// The frame pushes equally on both wheels, so it can't move the bike as a whole.
+fn Bike.hold_wheels_apart(edit self, seconds: F32) {
+  heading = @heading()
+  stretch = (@front.hub - @rear.hub).length() - wheelbase
+  parting = (@front.velocity - @rear.velocity).dot(heading) + stretch * 0.2 / seconds
+  impulse = heading * (parting / (1 / @rear.mass + 1 / @front.mass))
+  @rear.velocity += impulse / @rear.mass
+  @front.velocity -= impulse / @front.mass
+}

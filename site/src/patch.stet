@@ -1,0 +1,111 @@
+// The patch where a tire meets the ground. The grains there hold the wheel up and give it grip, and
+// they're squeezed aside into the shape of its tread.
+import shading { Vec2, vec2 }
+import ./grains { Grains }
+import ./grip { Contact }
+import ./trail
+import ./wheel { Wheel, casing_radius }
+
+// A grain can be pressed in this far before it's squeezed aside.
+const give: F32 = 1.3
+const hardpan_bearing: F32 = 9000
+
+// Soil pushes back harder on a wheel that's sinking, and less on one that's rising.
+const damping: F32 = 0.022
+
+// The patch is looked for this many columns to each side of the hub.
+const half_width = 34
+
+// The bottom of the tire over one column. `outline` is how far it stands out from the casing, and
+// `depth` is how far it's below the ground, which is negative where there's a gap.
+pub data Station { column: Int, sector: Int, outline: Int, outward: Vec2, depth: F32 }
+
+// The stations run from the back of the wheel to its front.
+pub type Patch { pub readonly stations: List<Station> }
+
+pub fn Patch.under(wheel: Wheel, grains: Grains) -> Patch {
+  (first, radius) = (trail.column_at(wheel.hub.x) - half_width, wheel.radius())
+  stations = List.filled_by(2 * half_width + 1, k => {
+    column = first + k
+    across = F32(column) + 0.5 - wheel.hub.x
+    outward = vec2(across, -(radius * radius - across * across).sqrt()) / radius
+    sector = wheel.sector_toward(outward)
+    outline = wheel.outline(grains, sector)
+    bottom = wheel.hub.y + outward.y * (casing_radius + F32(outline))
+    Station {
+      column,
+      sector,
+      outline,
+      outward,
+      depth: F32(trail.ground_height(grains, column)) - bottom,
+    }
+  })
+
+  Patch { stations }
+}
+
+// `support` is the sum of the contacts' loads, each of which points at the hub.
+pub data Footing { contacts: List<Contact> = [], support: Vec2 = Vec2.zero() }
+
+// `slip` is positive if the tire is turning faster than it's traveling.
+pub fn Patch.footing(self, wheel: Wheel, grains: Grains, slip: F32) -> Footing {
+  var footing = Footing {}
+  for k, station in @stations {
+    if station.depth <= 0 { continue }
+    load = station.load(wheel, grains)
+    footing.support -= station.outward * load
+    footing.contacts.push(Contact {
+      grain: trail.top_grain(grains, station.column),
+      load: load.to_int_clamped(0, 1_000_000),
+      bite: @bite(k, if slip >= 0 { k - 1 } else { k + 1 }),
+      is_muddy: not grains.pile(wheel.surface, station.sector).is_empty(),
+    })
+  }
+
+  footing
+}
+
+fn Station.load(self, wheel: Wheel, grains: Grains) -> F32 {
+  spring = if grains.can_spare(:ground, @column) {
+    trail.top_grain(grains, @column).soil.bearing * min(@depth, give)
+  } else {
+    hardpan_bearing * @depth
+  }
+
+  spring * -@outward.y * (1 + wheel.velocity.dot(@outward) * damping).clamp(0, 3)
+}
+
+// How many grains of the ground stand against the edge between a station and the next. A clogged
+// groove has no edge, and the first grain of any edge counts for nothing, so a ramp has none
+// either.
+fn Patch.bite(self, at: Int, beside: Int) -> Size {
+  next = @stations.get(beside) else return 0
+  edge = @stations[at].outline - next.outline
+  buried = F32(edge) + min(next.depth, 0)
+  (buried - 0.5).to_int_clamped(0, max(edge - 1, 0))
+}
+
+// Moves each grain that's pressed too hard to the nearest gap. That's usually a groove, which is
+// how the tread leaves its print. A spinning tire drags grains backward instead, and digs.
+pub fn Patch.squeeze(edit self, edit grains: Grains, is_spinning: Bool) {
+  for k in 0..@stations.size {
+    if @stations[k].depth <= give or not grains.can_spare(:ground, @stations[k].column) { continue }
+    gap = @nearest_gap(k, is_spinning) else continue
+    grains.shift(:ground, @stations[k].column, :ground, @stations[gap].column)
+    @stations[k].depth -= 1
+    @stations[gap].depth += 1
+  }
+}
+
+// A rolling tire leaves alone the print that's behind its hub.
+fn Patch.nearest_gap(self, from: Int, is_spinning: Bool) -> Int? {
+  for distance in 1..@stations.size {
+    (behind, ahead) = (from - distance, from + distance)
+    if (is_spinning or behind >= half_width) and @has_gap(behind) { return behind }
+    if not is_spinning and @has_gap(ahead) { return ahead }
+  }
+
+  none
+}
+
+fn Patch.has_gap(self, at: Int) -> Bool { @stations.get(at) is some(station) and station.depth < 0 }
