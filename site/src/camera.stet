@@ -1,6 +1,33 @@
 // The part of the world that the window shows.
-import shading { Camera2d, Vec2, vec2 }
+import shading { Camera2d, Vec2, mix, smoothstep, vec2 }
+import ./bike { Bike }
 import ./trail
+
+// The least of the world that's shown, across and up, for the whole bike and for a close-up.
+const wide_view = vec2(400, 335)
+const close_view = vec2(190, 150)
+
+// The camera keeps pace with the bike, but eases toward its `height` and its `speed`.
+pub type Camera { height: F32, speed: F32 = 0, closeness: F32 = 0 }
+
+pub fn Camera.new(bike: Bike) -> Camera { Camera { height: bike.rear.hub.y } }
+
+pub fn Camera.follow(edit self, bike: Bike, is_close: Bool, seconds: F32) {
+  @closeness = shading.saturate(@closeness + (if is_close { seconds } else { -seconds }) * 1.6)
+  @height = mix(@height, bike.rear.hub.y, seconds * mix(4, 9, @closeness))
+  @speed = mix(@speed, bike.speed(), seconds * 1.2)
+}
+
+// It pulls back as she speeds up, and looks behind her, where the prints and the arcs are.
+pub fn Camera.shot(self, bike: Bike, pixels: Vec2, time: F32) -> Shot {
+  closeness = smoothstep(0, 1, @closeness)
+  least = wide_view.mix(close_view, closeness) * (1 + smoothstep(120, 380, @speed) * 0.22)
+  pixel = max(least.x / pixels.x, least.y / pixels.y)
+  size = pixels * pixel
+  ahead = mix(45, -12, closeness) - (size.x - least.x) * 0.14
+  above = mix(50, 2, closeness) + (size.y - mix(wide_view.y, close_view.y, closeness)) * 0.12
+  Shot { center: vec2(bike.rear.hub.x + ahead, @height + above), size, pixel, time }
+}
 
 // `pixel` is the size of one of the screen's pixels, in grains.
 pub data Shot { center: Vec2, size: Vec2, pixel: F32, time: F32 }

@@ -33,6 +33,14 @@ pub fn World.step(edit self, throttle: F32) {
     @bike.step(edit @grains, throttle, step_seconds / F32(bike_steps))
   }
 
+  if @bike.rear.hub.x >= trail.length { @carry_back(trail.length) }
+
   column = trail.column_at(@bike.rear.hub.x)
   slump(edit @grains, column - lively_reach, column + lively_reach, edit @rng)
+}
+
+// The trail is a loop, so moving back by its length changes nothing but the numbers.
+fn World.carry_back(edit self, distance: F32) {
+  @bike.rear.hub.x -= distance
+  @bike.front.hub.x -= distance
 }

@@ -2,21 +2,16 @@
 import browser
 import graphics { Frame }
 import shading { vec2 }
-import ../camera { Shot }
+import ../camera { Camera }
 import ../world { World }
 import ./earth
 import ./forest
 import ./specks { Specks }
+import ./wheels
 
-pub fn draw(world: World, canvas: HTMLCanvasElement) {
+pub fn draw(world: World, camera: Camera, canvas: HTMLCanvasElement) {
   var frame = Frame.new(canvas)
-  pixel = 320 / F32(frame.height)
-  shot = Shot {
-    center: vec2(200, 95),
-    size: vec2(F32(frame.width), F32(frame.height)) * pixel,
-    pixel,
-    time: 0,
-  }
+  shot = camera.shot(world.bike, vec2(F32(frame.width), F32(frame.height)), F32(world.time))
 
   var specks = Specks()
   specks.add_ground(world.grains, shot)
@@ -26,6 +21,7 @@ pub fn draw(world: World, canvas: HTMLCanvasElement) {
     pass.camera = shot.camera()
     pass.fill(it => forest.color_at(it.position_2d(), shot))
     earth.draw(edit pass, shot)
+    wheels.draw(edit pass, world.bike, shot)
     specks.draw(edit pass, mud, shot)
   })
 }
