@@ -1,4 +1,5 @@
 // How a grain moves through the air.
+import random
 import shading { Vec2, direction, vec2 }
 
 // This is in grains per second squared. The world runs in slow motion, so that arcs can be watched.
@@ -14,6 +15,12 @@ pub fn Flight.advance(edit self, seconds: F32) {
   @velocity += (vec2(0, -gravity) - @velocity * air_drag) * seconds
   @center += @velocity * seconds
   @offset = @offset.rotate(direction(@spin * seconds))
+}
+
+// A random nudge, which is about 1 each way.
+pub fn scatter(edit rng: random.Rng) -> Vec2 {
+  (x, y) = rng.normal32_pair()
+  vec2(x, y)
 }
 
 test "a thrown grain rises, and comes down further on" {

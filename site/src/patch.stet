@@ -57,7 +57,7 @@ pub fn Patch.footing(self, wheel: Wheel, grains: Grains, slip: F32) -> Footing {
     footing.contacts.push(Contact {
       grain: trail.top_grain(grains, station.column),
       load: load.to_int_clamped(0, 1_000_000),
-      bite: @bite(k, if slip >= 0 { k - 1 } else { k + 1 }),
+      bite: @bite(wheel, k, if slip >= 0 { k - 1 } else { k + 1 }),
       is_muddy: not grains.pile(wheel.surface, station.sector).is_empty(),
     })
   }
@@ -75,12 +75,11 @@ fn Station.load(self, wheel: Wheel, grains: Grains) -> F32 {
   spring * -@outward.y * (1 + wheel.velocity.dot(@outward) * damping).clamp(0, 3)
 }
 
-// How many grains of the ground stand against the edge between a station and the next. A clogged
-// groove has no edge, and the first grain of any edge counts for nothing, so a ramp has none
-// either.
-fn Patch.bite(self, at: Int, beside: Int) -> Size {
+// How many grains of the ground stand against the rubber's edge between a station and the next. A
+// clogged groove has no edge. The first grain of an edge counts for nothing, so nor does a ramp.
+fn Patch.bite(self, wheel: Wheel, at: Int, beside: Int) -> Size {
   next = @stations.get(beside) else return 0
-  edge = @stations[at].outline - next.outline
+  edge = wheel.tooth.height_at(@stations[at].sector) - next.outline
   buried = F32(edge) + min(next.depth, 0)
   (buried - 0.5).to_int_clamped(0, max(edge - 1, 0))
 }

@@ -7,9 +7,15 @@ import ./trail
 pub fn slump(edit grains: Grains, first: Int, last: Int, edit rng: random.Rng) {
   side = if rng.chance(0.5) { 1 } else { -1 }
   for column in first..=last {
-    step = trail.ground_height(grains, column) - trail.ground_height(grains, column + side)
-    if step > 1 and step > trail.top_grain(grains, column).soil.steepest {
-      grains.shift(:ground, column, :ground, column + side)
-    }
+    if is_unsteady(grains, column, side) { grains.shift(:ground, column, :ground, column + side) }
   }
+}
+
+// A spike that's one grain wide topples, whatever it's made of.
+fn is_unsteady(grains: Grains, column: Int, side: Int) -> Bool {
+  height = trail.ground_height(grains, column)
+  step = height - trail.ground_height(grains, column + side)
+  if step <= 1 { return false }
+  is_spike = height - trail.ground_height(grains, column - side) > 1
+  is_spike or step > trail.top_grain(grains, column).soil.steepest
 }

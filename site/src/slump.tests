@@ -1,13 +1,15 @@
 import ./grain { Grain }
 import ./grains { clay, gravel, level_ground }
 
-// Heaps six grains on one column, and says how many of them stay there.
-fn left_standing(grain: Grain) -> Int {
-  var heap = level_ground([grain, grain]), rng = random.new(1)
-  for column in 100..106 { heap.shift(:ground, column, :ground, 10) }
-  for _ in 0..50 { slump(edit heap, 5, 15, edit rng) }
-  heap.pile(:ground, 10).size - 2
+// Heaps six grains on each of a few columns, and says how many of them stay there.
+fn left_standing(grain: Grain, width: Int) -> Int {
+  var heap = level_ground([grain, grain]), rng = random.new(1), left = 0
+  for k in 0..6 * width { heap.shift(:ground, 100 + k, :ground, 10 + k % width) }
+  for _ in 0..50 { slump(edit heap, 0, 25, edit rng) }
+  for column in 10..10 + width { left += heap.pile(:ground, column).size - 2 }
+  left
 }
 
-expect left_standing(clay) == 6
-expect left_standing(gravel) <= 3
+expect left_standing(clay, 4) == 24
+expect left_standing(gravel, 4) == 4 + 6 + 6 + 4
+expect left_standing(clay, 1) <= 3

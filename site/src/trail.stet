@@ -12,7 +12,8 @@ pub const soil_depth = 18
 pub data Stretch { start: Int, soil: Soil, dampness: Dampness }
 
 pub const stretches: [Stretch; _] = [
-  Stretch { start: 0, soil: :clay, dampness: 5 },
+  Stretch { start: 0, soil: :loam, dampness: 3 },
+  Stretch { start: 150, soil: :clay, dampness: 5 },
   Stretch { start: 1450, soil: :gravel, dampness: 1 },
   Stretch { start: 2150, soil: :loam, dampness: 3 },
   Stretch { start: 2850, soil: :clay, dampness: 6 },
@@ -106,7 +107,8 @@ pub fn lay(edit rng: random.Rng) -> Grains {
 // One stretch slants in under the next, and the two mingle where they meet.
 fn soil_grain(column: Int, layer: Int, edit rng: random.Rng) -> Grain {
   stretch = stretch_at(column + (layer - soil_depth) * 4 + rng.between(-18, 18))
-  dampness = stretch.dampness + Int(laid_water(column) > 0) * 2 + rng.between(-1, 1)
+  dampness =
+    stretch.dampness + min(laid_water(column + rng.between(-20, 20)), 2) + rng.between(-1, 1)
   Grain { soil: stretch.soil, dampness: dampness.clamp(0, 9), mark: u8.wrap(rng.next()) }
 }
 

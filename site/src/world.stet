@@ -1,7 +1,12 @@
 // The whole world, which knows nothing of the page or the GPU.
 import random
+import shading { vec2 }
+import ./air
 import ./bike { Bike }
+import ./clogging
+import ./flight { Flight }
 import ./grains { Grains }
+import ./roost
 import ./slump { slump }
 import ./tooth { Tooth }
 import ./trail
@@ -33,6 +38,13 @@ pub fn World.step(edit self, throttle: F32) {
     @bike.step(edit @grains, throttle, step_seconds / F32(bike_steps))
   }
 
+  for wheel in [@bike.rear, @bike.front] {
+    clogging.press(wheel, edit @grains, step_seconds, edit @rng)
+    clogging.shed(wheel, edit @grains, edit @rng)
+    roost.throw(wheel, edit @grains, step_seconds, edit @rng)
+  }
+
+  air.fly(edit @grains, step_seconds, edit @rng)
   if @bike.rear.hub.x >= trail.length { @carry_back(trail.length) }
 
   column = trail.column_at(@bike.rear.hub.x)
@@ -43,4 +55,8 @@ pub fn World.step(edit self, throttle: F32) {
 fn World.carry_back(edit self, distance: F32) {
   @bike.rear.hub.x -= distance
   @bike.front.hub.x -= distance
+  for number in 0..@grains.air.size {
+    flight = @grains.air[number].flight
+    @grains.steer(number, Flight { ..flight, center: flight.center - vec2(distance, 0) })
+  }
 }

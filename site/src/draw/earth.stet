@@ -55,7 +55,7 @@ fn Strip.quad(self, shot: Shot) -> Quad {
 fn bank(x: F32, above: F32, shot: Shot) -> Rgba {
   var color = shading.transparent
   for row in 0..3 {
-    lean = (noise(vec2(x * 0.09 + F32(row) * 31, shot.time * 0.4)) - 0.5) * above * above * 0.07
+    lean = (noise(vec2(x * 0.05 + F32(row) * 31, shot.time * 0.4)) - 0.5) * above * above * 0.035
     along = (x + lean) / 1.7 + F32(row) * 0.37
     tuft = smoothstep(0.35, 0.95, noise(vec2(x * 0.035, F32(row) * 5)))
     height =

@@ -51,8 +51,10 @@ fn with_pines(behind: Rgb, haze: Rgb, at: Vec2, shot: Shot, nearness: F32) -> Rg
     cell = floor(place.x / spacing) + F32(k)
     luck = shading.random((modulo(cell + 0.5, count) + nearness * 900).to_int_clamped())
     trunk = (cell + fract(luck * 17)) * spacing
-    distance =
-      min(distance, pine(vec2(place.x - trunk, above), spacing * (1.3 + luck * luck * 2.3)))
+    distance = min(
+      distance,
+      pine(vec2(place.x - trunk, above + spacing * 0.4), spacing * (1.6 + luck * luck * 2.3)),
+    )
   }
 
   // Mist lies at the foot of each row, which also keeps a pale ground behind the dark tires.

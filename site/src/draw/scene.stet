@@ -15,6 +15,9 @@ pub fn draw(world: World, camera: Camera, canvas: HTMLCanvasElement) {
 
   var specks = Specks()
   specks.add_ground(world.grains, shot)
+  specks.add_tire(world.grains, world.bike.rear)
+  specks.add_tire(world.grains, world.bike.front)
+  specks.add_air(world.grains)
   mud = specks.blend_mud(edit frame, shot)
 
   frame.render_to_screen(forest.mist, (edit pass) => {

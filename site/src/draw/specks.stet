@@ -5,7 +5,9 @@ import shading { Quad, Rgb, Rgba, Vec2, Vec3, fract, saturate, smoothstep, srgb,
 import ../camera { Shot }
 import ../grain { Grain, Soil }
 import ../grains { Grains }
+import ../surface { sector_count }
 import ../trail
+import ../wheel { Wheel }
 
 pub table Pigment | dry: Rgb       | wet: Rgb {
   loam            | srgb(0x8d6b45) | srgb(0x46301f)
@@ -53,6 +55,18 @@ pub fn Specks.add_ground(edit self, grains: Grains, shot: Shot) {
       @add(grain, floor + vec2(0, F32(layer)), light)
     }
   }
+}
+
+pub fn Specks.add_tire(edit self, grains: Grains, wheel: Wheel) {
+  for sector in 0..sector_count {
+    for layer, grain in grains.pile(wheel.surface, sector) {
+      @add(grain, wheel.place_of(sector, layer))
+    }
+  }
+}
+
+pub fn Specks.add_air(edit self, grains: Grains) {
+  for flying in grains.air { @add(flying.grain, flying.flight.position()) }
 }
 
 // Each grain of mud adds a soft blob of its color. The alpha then says how thick the mud is.

@@ -1,0 +1,39 @@
+// Grains in the air fly until they meet something.
+import random
+import shading { vec2 }
+import ./flight { Flight }
+import ./grains { Flying, Grains }
+import ./trail
+
+// Gravel that comes down faster than this bounces.
+const bouncing_speed: F32 = 110
+
+pub fn fly(edit grains: Grains, seconds: F32, edit rng: random.Rng) {
+  // A grain that lands gives its number to the last one, which has already had its turn.
+  for number in reverse 0..grains.air.size {
+    var flying = copy grains.air[number]
+    flying.flight.advance(seconds)
+    grains.steer(number, flying.flight)
+    meet_trail(edit grains, number, flying, edit rng)
+  }
+}
+
+fn meet_trail(edit grains: Grains, number: Size, flying: Flying, edit rng: random.Rng) {
+  (at, velocity) = (flying.flight.position(), flying.flight.velocity)
+  column = trail.column_at(at.x)
+  height = F32(trail.ground_height(grains, column))
+  if at.y >= height { return }
+
+  if flying.grain.soil == :gravel and velocity.y < -bouncing_speed {
+    rebound = velocity * vec2(0.5, -0.35) + flight.scatter(edit rng) * 18
+    grains.steer(number, Flight { center: vec2(at.x, height), velocity: rebound })
+  } else {
+    grains.land(number, :ground, lowest_near(grains, column))
+  }
+}
+
+// A clod spreads out as it lands.
+fn lowest_near(grains: Grains, column: Int) -> Int {
+  nearby = [column, column - 1, column + 1]
+  nearby.min_by(it => trail.ground_height(grains, it)) else column
+}

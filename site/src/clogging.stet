@@ -1,0 +1,91 @@
+// How mud gets onto a tire, and off it again.
+import random
+import shading { Vec2, vec2 }
+import ./clod { Clod }
+import ./flight { Flight, gravity }
+import ./grains { Grains }
+import ./patch { Patch, Station }
+import ./surface { sector_count }
+import ./trail
+import ./wheel { Wheel }
+
+// Mud can build up this far beyond the tips of the knobs.
+const thickest_coat = 2
+
+// The chances that a grain is picked up, for each grain that the rim turns and each unit of
+// stickiness. A groove wraps around a grain, where the tip of a knob only touches it.
+const cling_in_groove: F32 = 0.00011
+const cling_on_tip: F32 = 0.000012
+
+// A tire is tried at this many sectors in each step, so a loose clod is carried a little way round.
+const tries = 14
+
+// Damp grains that are pressed against the tire may come up with it. Firm ground rubs off any mud
+// that stands proud of the knobs.
+pub fn press(wheel: Wheel, edit grains: Grains, seconds: F32, edit rng: random.Rng) {
+  turned = wheel.rim_speed().abs() * seconds
+  for station in Patch.under(wheel, grains).stations {
+    if station.depth < -2.5 or not (-0.25 < station.outward.x < 0.05) { continue }
+    stickiness = F32(trail.top_grain(grains, station.column).stickiness())
+    if rng.chance(turned * stickiness * cling(wheel, grains, station)) {
+      grains.shift(:ground, station.column, wheel.surface, station.sector)
+    } else if station.depth > 0
+        and station.outline > wheel.tooth.tallest()
+        and rng.chance(turned * 0.05) {
+      rub(wheel, edit grains, station)
+    }
+  }
+}
+
+// Mud fills a groove from the bottom, and can't stand in a spike.
+fn cling(wheel: Wheel, grains: Grains, station: Station) -> F32 {
+  beside = min(wheel.outline(grains, station.sector - 1), wheel.outline(grains, station.sector + 1))
+  if station.outline > beside + 1 { return 0 }
+  if station.outline < wheel.tooth.tallest() { return cling_in_groove }
+  if station.outline < wheel.tooth.tallest() + thickest_coat { cling_on_tip } else { 0 }
+}
+
+fn rub(wheel: Wheel, edit grains: Grains, station: Station) {
+  base = wheel.tooth.tallest() - wheel.tooth.height_at(station.sector)
+  clod = Clod.around(grains, wheel.surface, station.sector, base)
+  force = trail.top_grain(grains, station.column).soil.bearing * F32(clod.end - clod.first)
+  pull(wheel, edit grains, clod, force, Vec2.zero())
+}
+
+// Tries some of the clods against the force that it takes to keep them going round.
+pub fn shed(wheel: Wheel, edit grains: Grains, edit rng: random.Rng) {
+  for _ in 0..tries {
+    sector = rng.below(sector_count)
+    depth = grains.pile(wheel.surface, sector).size
+    if depth == 0 or is_buried(wheel.place_of(sector, depth), grains) { continue }
+    clod = Clod.around(grains, wheel.surface, sector, min(rng.below(depth), rng.below(depth)))
+    scatter = flight.scatter(edit rng) * (wheel.rim_speed() * 0.07)
+    pull(wheel, edit grains, clod, outward_pull(wheel, clod) * F32(clod.size(grains)), scatter)
+  }
+}
+
+fn is_buried(place: Vec2, grains: Grains) -> Bool {
+  place.y < F32(trail.ground_height(grains, trail.column_at(place.x)) + 3)
+}
+
+// The force on each grain of a clod, from the spin and from its own weight.
+fn outward_pull(wheel: Wheel, clod: Clod) -> F32 {
+  arm = middle_of(wheel, clod) - wheel.hub
+  wheel.spin * wheel.spin * arm.length() + vec2(0, -gravity).dot(arm.normalize_or_zero())
+}
+
+fn middle_of(wheel: Wheel, clod: Clod) -> Vec2 {
+  wheel.place_of((clod.first + clod.end) / 2, clod.base + 1)
+}
+
+// A clod that lets go carries on as it was moving, and tumbles.
+fn pull(wheel: Wheel, edit grains: Grains, clod: Clod, force: F32, scatter: Vec2) {
+  center = middle_of(wheel, clod)
+  velocity = wheel.velocity_at(center) + scatter
+  grains.let_go(clod, wheel.tooth, force.to_int_clamped(), (sector, layer) => Flight {
+    center,
+    velocity,
+    offset: wheel.place_of(sector, layer) - center,
+    spin: -wheel.spin,
+  })
+}
