@@ -8,6 +8,8 @@ import ./trail
 // Gravel that comes down faster than this bounces.
 const bouncing_speed: F32 = 110
 
+const sinking = vec2(0, -25)
+
 pub fn fly(edit grains: Grains, seconds: F32, edit rng: random.Rng) {
   // A grain that lands gives its number to the last one, which has already had its turn.
   for number in reverse 0..grains.air.size {
@@ -22,9 +24,14 @@ fn meet_trail(edit grains: Grains, number: Size, flying: Flying, edit rng: rando
   (at, velocity) = (flying.flight.position(), flying.flight.velocity)
   column = trail.column_at(at.x)
   height = F32(trail.ground_height(grains, column))
-  if at.y >= height { return }
+  water_level = F32(trail.water_height(grains, column))
+  if at.y >= water_level { return }
 
-  if flying.grain.soil == :gravel and velocity.y < -bouncing_speed {
+  if flying.grain.soil == :water {
+    grains.land(number, :puddles, column)
+  } else if at.y >= height {
+    grains.steer(number, Flight { center: at, velocity: velocity.mix(sinking, 0.35) })
+  } else if flying.grain.soil == :gravel and velocity.y < -bouncing_speed {
     rebound = velocity * vec2(0.5, -0.35) + flight.scatter(edit rng) * 18
     grains.steer(number, Flight { center: vec2(at.x, height), velocity: rebound })
   } else {

@@ -7,6 +7,7 @@ import ./patch { Footing, Patch }
 import ./surface { Surface }
 import ./tooth { Tooth }
 import ./trail
+import ./water
 import ./wheel { Wheel, casing_radius }
 
 pub const wheelbase: F32 = 150
@@ -20,6 +21,7 @@ const hardest_push: F32 = 48_000
 // A wheel is as hard to spin up as this mass would be, if it were all at the rim.
 const rim_mass: F32 = 22
 const air_drag: F32 = 0.0004
+const water_drag: F32 = 0.00016
 
 // A tire that slips faster than this is spinning.
 pub const spinning_slip: F32 = 25
@@ -66,7 +68,8 @@ pub fn Bike.step(edit self, edit grains: Grains, throttle: F32, seconds: F32) {
 fn roll(edit wheel: Wheel, edit grains: Grains, heading: Vec2, seconds: F32) {
   var patch = Patch.under(wheel, grains)
   slip = wheel.rim_speed() - wheel.velocity.dot(heading)
-  drag = wheel.velocity * (wheel.velocity.length() * air_drag)
+  drag = wheel.velocity
+    * (wheel.velocity.length() * (air_drag + water.wading_depth(wheel, grains) * water_drag))
   wheel.velocity -= (vec2(0, gravity) + drag) * seconds
   stand(edit wheel, patch.footing(wheel, grains, slip), seconds)
   patch.squeeze(edit grains, slip > spinning_slip)

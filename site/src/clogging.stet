@@ -20,6 +20,8 @@ const cling_on_tip: F32 = 0.000012
 // A tire is tried at this many sectors in each step, so a loose clod is carried a little way round.
 const tries = 14
 
+const wash_per_speed: F32 = 60
+
 // Damp grains that are pressed against the tire may come up with it. Firm ground rubs off any mud
 // that stands proud of the knobs.
 pub fn press(wheel: Wheel, edit grains: Grains, seconds: F32, edit rng: random.Rng) {
@@ -60,7 +62,8 @@ pub fn shed(wheel: Wheel, edit grains: Grains, edit rng: random.Rng) {
     if depth == 0 or is_buried(wheel.place_of(sector, depth), grains) { continue }
     clod = Clod.around(grains, wheel.surface, sector, min(rng.below(depth), rng.below(depth)))
     scatter = flight.scatter(edit rng) * (wheel.rim_speed() * 0.07)
-    pull(wheel, edit grains, clod, outward_pull(wheel, clod) * F32(clod.size(grains)), scatter)
+    force = outward_pull(wheel, clod) * F32(clod.size(grains)) + wash(wheel, grains, clod)
+    pull(wheel, edit grains, clod, force, scatter)
   }
 }
 
@@ -72,6 +75,17 @@ fn is_buried(place: Vec2, grains: Grains) -> Bool {
 fn outward_pull(wheel: Wheel, clod: Clod) -> F32 {
   arm = middle_of(wheel, clod) - wheel.hub
   wheel.spin * wheel.spin * arm.length() + vec2(0, -gravity).dot(arm.normalize_or_zero())
+}
+
+// Water drags at the face of a clod that's under it.
+fn wash(wheel: Wheel, grains: Grains, clod: Clod) -> F32 {
+  middle = middle_of(wheel, clod)
+  is_under = middle.y < F32(trail.water_height(grains, trail.column_at(middle.x)))
+  if is_under {
+    wheel.rim_speed().abs() * wash_per_speed * F32(clod.end - clod.first)
+  } else {
+    0
+  }
 }
 
 fn middle_of(wheel: Wheel, clod: Clod) -> Vec2 {

@@ -10,6 +10,7 @@ import ./roost
 import ./slump { slump }
 import ./tooth { Tooth }
 import ./trail
+import ./water { Water }
 
 pub const step_seconds: F32 = 1.0 / 60.0
 const bike_steps = 6
@@ -21,6 +22,7 @@ const lively_reach = 500
 pub type World {
   pub readonly grains: Grains,
   pub readonly bike: Bike,
+  pub readonly water: Water = Water(),
   pub readonly time: F64 = 0.0,
   rng: random.Rng,
 }
@@ -42,12 +44,14 @@ pub fn World.step(edit self, throttle: F32) {
     clogging.press(wheel, edit @grains, step_seconds, edit @rng)
     clogging.shed(wheel, edit @grains, edit @rng)
     roost.throw(wheel, edit @grains, step_seconds, edit @rng)
+    water.splash(wheel, edit @grains, step_seconds, edit @rng)
   }
 
   air.fly(edit @grains, step_seconds, edit @rng)
   if @bike.rear.hub.x >= trail.length { @carry_back(trail.length) }
 
   column = trail.column_at(@bike.rear.hub.x)
+  @water.flow(edit @grains, column - lively_reach, column + lively_reach, step_seconds)
   slump(edit @grains, column - lively_reach, column + lively_reach, edit @rng)
 }
 

@@ -81,3 +81,13 @@ test "a clogged tire has less grip than a clean one" {
   ride(edit clean, 0.42, 1)
   expect clogged.bike.slip() > clean.bike.slip() + 25
 }
+
+test "a puddle sprays, and washes a clogged tire" {
+  var world = ridden(blocks, 0.3, 9)
+  while world.bike.rear.hub.x < 900 { world.step(0.3) }
+  before = mud_on(world, :rear_tire)
+
+  while world.bike.rear.hub.x < 1200 { world.step(0.3) }
+  expect world.grains.air.count(it => it.grain.soil == :water) > 20
+  expect mud_on(world, :rear_tire) < before * 2 / 3
+}

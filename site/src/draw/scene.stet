@@ -6,6 +6,7 @@ import ../camera { Camera }
 import ../world { World }
 import ./earth
 import ./forest
+import ./puddles
 import ./specks { Specks }
 import ./wheels
 
@@ -25,6 +26,8 @@ pub fn draw(world: World, camera: Camera, canvas: HTMLCanvasElement) {
     pass.fill(it => forest.color_at(it.position_2d(), shot))
     earth.draw(edit pass, shot)
     wheels.draw(edit pass, world.bike, shot)
+    puddles.draw_water(edit pass, world, shot)
     specks.draw(edit pass, mud, shot)
+    puddles.draw_spray(edit pass, world)
   })
 }

@@ -66,7 +66,9 @@ pub fn Specks.add_tire(edit self, grains: Grains, wheel: Wheel) {
 }
 
 pub fn Specks.add_air(edit self, grains: Grains) {
-  for flying in grains.air { @add(flying.grain, flying.flight.position()) }
+  for flying in grains.air {
+    if flying.grain.soil != :water { @add(flying.grain, flying.flight.position()) }
+  }
 }
 
 // Each grain of mud adds a soft blob of its color. The alpha then says how thick the mud is.
