@@ -49,10 +49,14 @@ pub fn Bike.speed(self) -> F32 { @rear.velocity.dot(@heading()) }
 // How much faster the rear tire is turning than it's traveling.
 pub fn Bike.slip(self) -> F32 { @rear.rim_speed() - @speed() }
 
+// The force that she puts into the rear wheel, at its rim.
+pub fn Bike.push(self, throttle: F32) -> F32 {
+  ((throttle * top_rim_speed - @rear.rim_speed()) * push_per_speed).clamp(0, hardest_push)
+}
+
 // The step has to be short enough that a tire moves by about one grain.
 pub fn Bike.step(edit self, edit grains: Grains, throttle: F32, seconds: F32) {
-  push = ((throttle * top_rim_speed - @rear.rim_speed()) * push_per_speed).clamp(0, hardest_push)
-  @rear.spin += push / rim_mass / @rear.radius() * seconds
+  @rear.spin += @push(throttle) / rim_mass / @rear.radius() * seconds
 
   heading = @heading()
   roll(edit @rear, edit grains, heading, seconds)

@@ -4,7 +4,7 @@ import ./bike { Bike }
 import ./trail
 
 // The least of the world that's shown, across and up, for the whole bike and for a close-up.
-const wide_view = vec2(400, 335)
+const wide_view = vec2(340, 280)
 const close_view = vec2(190, 150)
 
 // The camera keeps pace with the bike, but eases toward its `height` and its `speed`.
@@ -24,8 +24,8 @@ pub fn Camera.shot(self, bike: Bike, pixels: Vec2, time: F32) -> Shot {
   least = wide_view.mix(close_view, closeness) * (1 + smoothstep(120, 380, @speed) * 0.22)
   pixel = max(least.x / pixels.x, least.y / pixels.y)
   size = pixels * pixel
-  ahead = mix(45, -12, closeness) - (size.x - least.x) * 0.14
-  above = mix(50, 2, closeness) + (size.y - mix(wide_view.y, close_view.y, closeness)) * 0.12
+  ahead = mix(50, -12, closeness) - (size.x - least.x) * 0.14
+  above = mix(38, 2, closeness) + (size.y - mix(wide_view.y, close_view.y, closeness)) * 0.12
   Shot { center: vec2(bike.rear.hub.x + ahead, @height + above), size, pixel, time }
 }
 

@@ -6,6 +6,7 @@ import ./bike { Bike }
 import ./clogging
 import ./flight { Flight }
 import ./grains { Grains }
+import ./rider { Rider }
 import ./roost
 import ./slump { slump }
 import ./tooth { Tooth }
@@ -22,6 +23,7 @@ const lively_reach = 500
 pub type World {
   pub readonly grains: Grains,
   pub readonly bike: Bike,
+  pub readonly rider: Rider = Rider {},
   pub readonly water: Water = Water(),
   pub readonly time: F64 = 0.0,
   rng: random.Rng,
@@ -40,6 +42,7 @@ pub fn World.step(edit self, throttle: F32) {
     @bike.step(edit @grains, throttle, step_seconds / F32(bike_steps))
   }
 
+  @rider.step(@bike, throttle, step_seconds)
   for wheel in [@bike.rear, @bike.front] {
     clogging.press(wheel, edit @grains, step_seconds, edit @rng)
     clogging.shed(wheel, edit @grains, edit @rng)

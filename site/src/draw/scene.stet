@@ -2,32 +2,54 @@
 import browser
 import graphics { Frame }
 import shading { vec2 }
-import ../camera { Camera }
+import ../camera { Camera, Shot }
 import ../world { World }
 import ./earth
+import ./figure
 import ./forest
+import ./frame
 import ./puddles
+import ./sketch { Sketch }
 import ./specks { Specks }
 import ./wheels
 
 pub fn draw(world: World, camera: Camera, canvas: HTMLCanvasElement) {
-  var frame = Frame.new(canvas)
-  shot = camera.shot(world.bike, vec2(F32(frame.width), F32(frame.height)), F32(world.time))
+  var picture = Frame.new(canvas)
+  shot = camera.shot(world.bike, vec2(F32(picture.width), F32(picture.height)), F32(world.time))
+  specks = specks_in(world, shot)
+  mud = specks.blend_mud(edit picture, shot)
 
+  picture.render_to_screen(forest.mist, (edit pass) => {
+    pass.camera = shot.camera()
+    pass.fill(pixel => forest.color_at(pixel.position_2d(), shot))
+    earth.draw(edit pass, shot)
+    behind_wheels(world).draw(edit pass, shot)
+    wheels.draw(edit pass, world.bike, shot)
+    puddles.draw_water(edit pass, world, shot)
+    specks.draw(edit pass, mud, shot)
+    before_wheels(world, shot).draw(edit pass, shot)
+    puddles.draw_spray(edit pass, world)
+  })
+}
+
+fn specks_in(world: World, shot: Shot) -> Specks {
   var specks = Specks()
   specks.add_ground(world.grains, shot)
   specks.add_tire(world.grains, world.bike.rear)
   specks.add_tire(world.grains, world.bike.front)
   specks.add_air(world.grains)
-  mud = specks.blend_mud(edit frame, shot)
+  specks
+}
 
-  frame.render_to_screen(forest.mist, (edit pass) => {
-    pass.camera = shot.camera()
-    pass.fill(it => forest.color_at(it.position_2d(), shot))
-    earth.draw(edit pass, shot)
-    wheels.draw(edit pass, world.bike, shot)
-    puddles.draw_water(edit pass, world, shot)
-    specks.draw(edit pass, mud, shot)
-    puddles.draw_spray(edit pass, world)
-  })
+fn behind_wheels(world: World) -> Sketch {
+  var sketch = Sketch(world.bike)
+  figure.sketch_far_side(edit sketch, world.rider)
+  sketch
+}
+
+fn before_wheels(world: World, shot: Shot) -> Sketch {
+  var sketch = Sketch(world.bike)
+  frame.sketch(edit sketch)
+  figure.sketch_near_side(edit sketch, world.rider, shot.time)
+  sketch
 }
