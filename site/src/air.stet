@@ -1,6 +1,8 @@
 // Grains in the air fly until they meet something.
 import random
 import shading { vec2 }
+import ./bike { Bike }
+import ./fender
 import ./flight { Flight }
 import ./grains { Flying, Grains }
 import ./trail
@@ -10,13 +12,29 @@ const bouncing_speed: F32 = 110
 
 const sinking = vec2(0, -25)
 
-pub fn fly(edit grains: Grains, seconds: F32, edit rng: random.Rng) {
+pub fn fly(edit grains: Grains, bike: Bike, seconds: F32, edit rng: random.Rng) {
   // A grain that lands gives its number to the last one, which has already had its turn.
   for number in reverse 0..grains.air.size {
     var flying = copy grains.air[number]
     flying.flight.advance(seconds)
     grains.steer(number, flying.flight)
-    meet_trail(edit grains, number, flying, edit rng)
+    if fender.slot_at(bike, flying.flight.position()) is some(slot) {
+      meet_fender(edit grains, number, slot, bike)
+    } else {
+      meet_trail(edit grains, number, flying, edit rng)
+    }
+  }
+}
+
+// What doesn't stick loses its speed against the fender, and falls from there.
+fn meet_fender(edit grains: Grains, number: Size, slot: Int, bike: Bike) {
+  Flying { grain, flight } = grains.air[number]
+  if fender.takes(grains, slot, grain) {
+    grains.land(number, :fender, slot)
+  } else {
+    against = flight.velocity - bike.rear.velocity
+    velocity = bike.rear.velocity + vec2(min(against.x, -30), min(against.y, 0))
+    grains.steer(number, Flight { center: flight.position(), velocity })
   }
 }
 

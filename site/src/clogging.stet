@@ -14,7 +14,7 @@ const thickest_coat = 2
 
 // The chances that a grain is picked up, for each grain that the rim turns and each unit of
 // stickiness. A groove wraps around a grain, where the tip of a knob only touches it.
-const cling_in_groove: F32 = 0.00011
+const cling_in_groove: F32 = 0.00008
 const cling_on_tip: F32 = 0.000012
 
 // A tire is tried at this many sectors in each step, so a loose clod is carried a little way round.

@@ -7,7 +7,7 @@
 // - `steepest` is the tallest step that it can stand in.
 pub table Soil | tack: Size | friction: Size | shear: Size | bearing: F32 | steepest: Int {
   loam         | 36         | 75             | 1500        | 3200         | 4
-  clay         | 100        | 36             | 1700        | 2000         | 7
+  clay         | 100        | 36             | 2100        | 2000         | 7
   gravel       | 14         | 58             | 900         | 4200         | 2
   water        | 0          | 0              | 0           | 0            | 0
 }

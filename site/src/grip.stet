@@ -37,4 +37,4 @@ const on_clay = Contact { grain: Grain { soil: :clay, dampness: 5 }, load: 1000 
 expect grip([on_clay, on_clay], 500) == 500
 expect grip([on_clay, on_clay], -5000) == -720
 expect grip([Contact { ..on_clay, is_muddy: true }], 5000) == 198
-expect grip([Contact { ..on_clay, bite: 2 }], 5000) == 3760
+expect grip([Contact { ..on_clay, bite: 2 }], 5000) == 4560

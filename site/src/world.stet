@@ -4,6 +4,7 @@ import shading { vec2 }
 import ./air
 import ./bike { Bike }
 import ./clogging
+import ./fender
 import ./flight { Flight }
 import ./grains { Grains }
 import ./rider { Rider }
@@ -50,7 +51,8 @@ pub fn World.step(edit self, throttle: F32) {
     water.splash(wheel, edit @grains, step_seconds, edit @rng)
   }
 
-  air.fly(edit @grains, step_seconds, edit @rng)
+  fender.drip(@bike, edit @grains, edit @rng)
+  air.fly(edit @grains, @bike, step_seconds, edit @rng)
   if @bike.rear.hub.x >= trail.length { @carry_back(trail.length) }
 
   column = trail.column_at(@bike.rear.hub.x)

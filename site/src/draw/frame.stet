@@ -1,6 +1,7 @@
 // The bike's frame, fork, saddle and chain.
 import shading { Vec2, direction, srgb, vec2 }
 import ../bike { wheelbase }
+import ../fender
 import ./sketch { Sketch }
 
 const paint = srgb(0x1789b5)
@@ -18,6 +19,8 @@ const crown = vec2(125, 56)
 const headset = vec2(119, 70)
 
 pub fn sketch(edit sketch: Sketch) {
+  sketch.line(rear_hub, direction(fender.last_angle - 0.1) * fender.inner_radius, 0.6, black)
+  sketch.line(direction(fender.first_angle) * (fender.inner_radius + 4), seat_cluster, 1, black)
   chain(edit sketch)
   sketch.line(seat_cluster, saddle, 1.6, alloy)
   sketch.taper(saddle + vec2(-11, 2), saddle + vec2(13, 1), 3, 1.6, black)

@@ -8,6 +8,7 @@ import ./earth
 import ./figure
 import ./forest
 import ./frame
+import ./mudguard
 import ./puddles
 import ./sketch { Sketch }
 import ./specks { Specks }
@@ -25,6 +26,7 @@ pub fn draw(world: World, camera: Camera, canvas: HTMLCanvasElement) {
     earth.draw(edit pass, shot)
     behind_wheels(world).draw(edit pass, shot)
     wheels.draw(edit pass, world.bike, shot)
+    mudguard.draw(edit pass, world.bike, shot)
     puddles.draw_water(edit pass, world, shot)
     specks.draw(edit pass, mud, shot)
     before_wheels(world, shot).draw(edit pass, shot)
@@ -37,6 +39,7 @@ fn specks_in(world: World, shot: Shot) -> Specks {
   specks.add_ground(world.grains, shot)
   specks.add_tire(world.grains, world.bike.rear)
   specks.add_tire(world.grains, world.bike.front)
+  specks.add_fender(world.grains, world.bike)
   specks.add_air(world.grains)
   specks
 }

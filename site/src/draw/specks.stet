@@ -2,7 +2,9 @@
 import gpu
 import graphics { Fragment, Frame, RenderPass, Texture }
 import shading { Quad, Rgb, Rgba, Vec2, Vec3, fract, saturate, smoothstep, srgb, vec2, vec3 }
+import ../bike { Bike }
 import ../camera { Shot }
+import ../fender
 import ../grain { Grain, Soil }
 import ../grains { Grains }
 import ../surface { sector_count }
@@ -62,6 +64,12 @@ pub fn Specks.add_tire(edit self, grains: Grains, wheel: Wheel) {
     for layer, grain in grains.pile(wheel.surface, sector) {
       @add(grain, wheel.place_of(sector, layer))
     }
+  }
+}
+
+pub fn Specks.add_fender(edit self, grains: Grains, bike: Bike) {
+  for splat in fender.spatter(grains) {
+    @add(splat.grain, bike.rear.hub + splat.at.rotate(bike.heading()))
   }
 }
 

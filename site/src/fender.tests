@@ -1,0 +1,33 @@
+import ./air
+import ./grains { clay, gravel, level_ground }
+import ./tooth { blocks }
+
+// Throws a grain straight up from behind the hub, and lets a quarter of a second pass.
+fn thrown_up(grain: Grain, behind: F32) -> (Grains, Bike) {
+  var grains = level_ground([grain, grain]), rng = random.new(1)
+  bike = Bike(grains, blocks, 100)
+  grains.kick(:ground, 0, Flight {
+    center: bike.rear.hub - vec2(behind, 0),
+    velocity: vec2(0, 420),
+  })
+
+  for _ in 0..15 { air.fly(edit grains, bike, 1.0 / 60.0, edit rng) }
+  (grains, bike)
+}
+
+test "clay sticks where it hits the fender, dry gravel doesn't, and a wide throw misses" {
+  [splat] = spatter(thrown_up(clay, 40).0) else panic("one grain should have stuck")
+  expect (splat.at.x + 40).abs() < 5 and 35 < splat.at.y < 48
+  expect thrown_up(gravel, 40).0.tally().fender == 0
+  expect thrown_up(clay, 75).0.tally().fender == 0
+}
+
+test "clay outlasts its own weight, but not a knock" {
+  var (grains, bike) = thrown_up(clay, 40)
+  var rng = random.new(1)
+  for _ in 0..2000 { drip(bike, edit grains, edit rng) }
+  expect grains.tally().fender == 1
+
+  knock_clean(bike, edit grains, edit rng)
+  expect grains.tally().fender == 0 and grains.tally().air == 1
+}
