@@ -89,7 +89,7 @@ test "the pointer drives her into the clay, which packs the tire" {
 
   (grains, rear) = (page.world.grains, page.world.bike.rear)
   var packed = 0
-  for sector in 0..rear.surface.size by 7 {
+  for sector in 0..rear.surface.size by 3 {
     at = rear.place_of(sector, 1)
     if grains.pile(:rear_tire, sector).size < 3 or at.x > rear.hub.x { continue }
     expect is_clay(page.color_at(at))

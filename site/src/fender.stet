@@ -29,6 +29,9 @@ pub fn slot_at(bike: Bike, place: Vec2) -> Int? {
     .to_int(0, slot_count - 1)
 }
 
+// The fender is narrower than the spray, so half of the grains go past on one side or the other.
+pub fn is_in_line(grain: Grain) -> Bool { grain.mark % 2 == 0 }
+
 pub fn takes(grains: Grains, slot: Int, grain: Grain) -> Bool {
   grain.stickiness() > 0 and grains.pile(:fender, slot).size < fullest_slot
 }

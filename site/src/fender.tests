@@ -19,6 +19,7 @@ test "clay sticks where it hits the fender, dry gravel doesn't, and a wide throw
   [splat] = spatter(thrown_up(clay, 40).0) else panic("one grain should have stuck")
   expect (splat.at.x + 40).abs() < 5 and 35 < splat.at.y < 48
   expect thrown_up(gravel, 40).0.tally().fender == 0
+  expect thrown_up(Grain { ..clay, mark: 1 }, 40).0.tally().fender == 0
   expect thrown_up(clay, 75).0.tally().fender == 0
 }
 

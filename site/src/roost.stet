@@ -10,7 +10,7 @@ import ./wheel { Wheel }
 
 // The chances that a grain is thrown, for each grain's length of slipping and of rolling. Rolling
 // only throws gravel.
-const slip_rate: F32 = 0.035
+const slip_rate: F32 = 0.055
 const roll_rate: F32 = 0.007
 
 pub fn throw(wheel: Wheel, edit grains: Grains, seconds: F32, edit rng: random.Rng) {

@@ -68,7 +68,7 @@ pub fn wading_depth(wheel: Wheel, grains: Grains) -> F32 {
 }
 
 // The chance that a grain is thrown, for each grain's length that a tire moves through the water.
-const spray_rate: F32 = 0.03
+const spray_rate: F32 = 0.045
 
 // A tire parts the water in front of it, and drags some up behind it.
 pub fn splash(wheel: Wheel, edit grains: Grains, seconds: F32, edit rng: random.Rng) {

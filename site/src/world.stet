@@ -7,25 +7,33 @@ import ./clogging
 import ./fender
 import ./flight { Flight }
 import ./grains { Grains }
+import ./rake { rake }
 import ./rider { Rider }
 import ./roost
+import ./run { Ending, Record, Run }
 import ./slump { slump }
+import ./surface { column_count }
 import ./tooth { Tooth }
 import ./trail
 import ./water { Water }
 
 pub const step_seconds: F32 = 1.0 / 60.0
 const bike_steps = 6
-const trailhead: F32 = 60
+pub const trailhead: F32 = 60
+const most_records = 4
 
-// The ground is only kept moving for this many columns on each side of the bike.
-const lively_reach = 500
+// The ground and the water move for this many columns on each side of the bike. Beyond that, the
+// trail is out of sight and is raked.
+const lively_reach = 700
 
+// `records` has the latest runs, newest first.
 pub type World {
   pub readonly grains: Grains,
   pub readonly bike: Bike,
   pub readonly rider: Rider = Rider {},
   pub readonly water: Water = Water(),
+  pub readonly run: Run = Run { number: 1 },
+  pub readonly records: List<Record> = [],
   pub readonly time: F64 = 0.0,
   rng: random.Rng,
 }
@@ -36,6 +44,11 @@ pub fn World.new(seed: Int, tooth: Tooth) -> World {
   World { bike: Bike(grains, tooth, trailhead), grains, rng }
 }
 
+// How much of the lap she has ridden, from 0 to 1.
+pub fn World.share_ridden(self) -> F32 { (@distance() / trail.length).clamp(0, 1) }
+
+fn World.distance(self) -> F32 { @bike.rear.hub.x - trailhead }
+
 // The throttle runs from 0 to 1.
 pub fn World.step(edit self, throttle: F32) {
   @time += step_seconds
@@ -44,6 +57,12 @@ pub fn World.step(edit self, throttle: F32) {
   }
 
   @rider.step(@bike, throttle, step_seconds)
+  @move_mud()
+  @tend_trail()
+  if @run.advance(@distance(), throttle > 0.15, step_seconds) is some(ending) { @end_run(ending) }
+}
+
+fn World.move_mud(edit self) {
   for wheel in [@bike.rear, @bike.front] {
     clogging.press(wheel, edit @grains, step_seconds, edit @rng)
     clogging.shed(wheel, edit @grains, edit @rng)
@@ -53,19 +72,46 @@ pub fn World.step(edit self, throttle: F32) {
 
   fender.drip(@bike, edit @grains, edit @rng)
   air.fly(edit @grains, @bike, step_seconds, edit @rng)
-  if @bike.rear.hub.x >= trail.length { @carry_back(trail.length) }
+}
 
+fn World.tend_trail(edit self) {
   column = trail.column_at(@bike.rear.hub.x)
-  @water.flow(edit @grains, column - lively_reach, column + lively_reach, step_seconds)
-  slump(edit @grains, column - lively_reach, column + lively_reach, edit @rng)
+  (first, last) = (column - lively_reach, column + lively_reach)
+  @water.flow(edit @grains, first, last, step_seconds)
+  slump(edit @grains, first, last, edit @rng)
+  rake(edit @grains, last, column_count - 2 * lively_reach, 120, edit @rng)
+}
+
+// Keeps a record of the fender, and begins the next run with a clean one.
+pub fn World.end_run(edit self, ending: Ending) {
+  @records.insert(0, Record {
+    number: @run.number,
+    ending,
+    seconds: @run.seconds,
+    share: @share_ridden(),
+    tooth: @bike.rear.tooth,
+    spatter: fender.spatter(@grains),
+  })
+
+  @records.truncate(most_records)
+  @run = Run { number: @run.number + 1 }
+  fender.knock_clean(@bike, edit @grains, edit @rng)
+  if ending == :finished { @ride_on() } else { @walk_back() }
 }
 
 // The trail is a loop, so moving back by its length changes nothing but the numbers.
-fn World.carry_back(edit self, distance: F32) {
-  @bike.rear.hub.x -= distance
-  @bike.front.hub.x -= distance
+fn World.ride_on(edit self) {
+  lap = vec2(trail.length, 0)
+  @bike.rear.hub -= lap
+  @bike.front.hub -= lap
   for number in 0..@grains.air.size {
     flight = @grains.air[number].flight
-    @grains.steer(number, Flight { ..flight, center: flight.center - vec2(distance, 0) })
+    @grains.steer(number, Flight { ..flight, center: flight.center - lap })
   }
+}
+
+// The whole trail is raked while she walks back, so that she doesn't start in her own hole.
+fn World.walk_back(edit self) {
+  rake(edit @grains, 0, column_count, 60_000, edit @rng)
+  @bike = Bike(@grains, @bike.rear.tooth, trailhead)
 }

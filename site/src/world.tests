@@ -1,18 +1,26 @@
-import ./surface { Surface }
+import math
+import ./surface { sector_count }
 import ./tooth { blocks, slick }
 
 fn ride(edit world: World, throttle: F32, seconds: Int) {
   for _ in 0..seconds * 60 { world.step(throttle) }
 }
 
-fn ridden(tooth: Tooth, throttle: F32, seconds: Int) -> World {
-  var world = World(1, tooth)
+fn ridden(tooth: Tooth, throttle: F32, seconds: Int, seed: Int = 1) -> World {
+  var world = World(seed, tooth)
   ride(edit world, throttle, seconds)
   world
 }
 
-fn mud_on(world: World, surface: Surface) -> Int {
-  List.filled_by(surface.size, at => world.grains.pile(surface, at).size).sum()
+fn ride_to(edit world: World, throttle: F32, x: F32) {
+  while world.bike.rear.hub.x < x { world.step(throttle) }
+}
+
+// Any one ride is partly luck, so a measurement is the mean of several.
+fn mean(measure: fn(Int) -> F32) -> F32 { List.filled_by(8, seed => measure(seed)).sum() / 8 }
+
+fn mud_on_rear(world: World) -> F32 {
+  F32(List.filled_by(sector_count, at => world.grains.pile(:rear_tire, at).size).sum())
 }
 
 // How far the ground has been raised at each of 140 columns behind the bike.
@@ -24,14 +32,14 @@ fn print_behind(world: World) -> List<Int> {
   )
 }
 
-// A dent is as wide as the flat of a knob. The front tire can leave narrower nicks between them.
-fn dents(print: [Int]) -> Int {
-  var count = 0
-  for k in 1..print.size - 4 {
-    count += Int(print[k - 1] > -2 and print[k..k + 4].all(it => it <= -2))
+// The height of the wave in a print that has this length, whatever else has roughened the ground.
+fn wave_in(print: [Int], length: F32) -> F32 {
+  var sum = shading.Vec2.zero()
+  for k, height in print {
+    sum += shading.direction(F32(k) / length * math.tau) * F32(height)
   }
 
-  count
+  sum.length() * 4 / F32(print.size)
 }
 
 test "with no throttle, the bike settles into the clay and stays there" {
@@ -41,53 +49,105 @@ test "with no throttle, the bike settles into the clay and stays there" {
   expect 1 < sunk < 8
 }
 
-test "knobs leave a dent for each tooth, and a slick leaves none" {
+test "knobs leave a print that repeats with the teeth, and a slick leaves none" {
   // The tips of the knobs are 14.8 grains apart.
-  expect 9 <= dents(print_behind(ridden(blocks, 0.35, 3))) <= 10
-
-  // A slick that spins digs a washboard, so this one is ridden gently.
-  expect dents(print_behind(ridden(slick, 0.2, 6))) == 0
+  expect mean(seed => wave_in(print_behind(ridden(blocks, 0.35, 3, seed)), 14.8)) > 3.5
+  expect mean(seed => wave_in(print_behind(ridden(blocks, 0.35, 3, seed)), 11)) < 1
+  expect mean(seed => wave_in(print_behind(ridden(slick, 0.35, 5, seed)), 14.8)) < 1
 }
 
 test "knobs pull away through clay, where a slick spins" {
-  (knobby, smooth) = (ridden(blocks, 0.5, 3), ridden(slick, 0.5, 3))
-  expect knobby.bike.speed() > smooth.bike.speed() * 1.4
-  expect knobby.bike.slip().abs() < 25 and smooth.bike.slip() > 60
+  expect mean(seed => ridden(blocks, 0.5, 3, seed).bike.speed()) > 160
+  expect mean(seed => ridden(slick, 0.5, 3, seed).bike.speed()) < 140
+  expect mean(seed => ridden(blocks, 0.5, 3, seed).bike.slip()).abs() < 25
+  expect mean(seed => ridden(slick, 0.5, 3, seed).bike.slip()) > 60
 }
 
 test "a slow ride through clay packs the grooves, and speed throws the mud out in arcs" {
-  var world = ridden(blocks, 0.3, 9)
-  packed = world.grains.pile(:rear_tire, 0).size + world.grains.pile(:rear_tire, 141).size
-  before = world.grains.tally()
-  expect packed >= 8 and before.tires > 1200 and before.air < 40
+  var world = World(1, blocks)
+  ride_to(edit world, 0.3, 900)
+  grooves = List.filled_by(20, k => world.grains.pile(:rear_tire, k * 14).size)
+  expect grooves.sum() >= 20 * 4 and world.grains.air.count(it => it.grain.soil != :water) < 40
 
   ride(edit world, 1, 1)
   expect world.grains.air.any(it => it.flight.position().y > world.bike.rear.hub.y + 40)
-  expect mud_on(world, :rear_tire) < 350
+  expect mud_on_rear(world) < 350
 }
 
 test "narrow grooves stay clogged at a speed that clears wide ones" {
-  narrow = Tooth { heights: [6, 6, 6, 6, 0, 0, 0, 6, 6, 6, 6, 0, 0, 0] }
-  (fine, open) = (ridden(narrow, 0.65, 5), ridden(blocks, 0.65, 5))
-
   // Their grooves have room for 720 and 1,000 grains.
-  expect mud_on(fine, :rear_tire) * 1000 > mud_on(open, :rear_tire) * 720 * 3 / 2
+  narrow = Tooth { heights: [6, 6, 6, 6, 0, 0, 0, 6, 6, 6, 6, 0, 0, 0] }
+  fine = mean(seed => mud_on_rear(ridden(narrow, 0.65, 4, seed))) / 720
+  open = mean(seed => mud_on_rear(ridden(blocks, 0.65, 4, seed))) / 1000
+  expect fine > open * 1.5
+}
+
+// How much the tire slips when she speeds up, after a slow ride through the clay.
+fn slip_on_speeding_up(seed: Int, is_cleaned: Bool) -> F32 {
+  var world = ridden(blocks, 0.3, 7, seed), slip: F32 = 0
+  if is_cleaned { world.grains = World(seed, blocks).grains }
+  for _ in 0..60 {
+    world.step(0.45)
+    slip += world.bike.slip() / 60
+  }
+
+  slip
 }
 
 test "a clogged tire has less grip than a clean one" {
-  var clogged = ridden(blocks, 0.3, 8), clean = copy clogged
-  clean.grains = World(1, blocks).grains
-  ride(edit clogged, 0.42, 1)
-  ride(edit clean, 0.42, 1)
-  expect clogged.bike.slip() > clean.bike.slip() + 25
+  expect mean(seed => slip_on_speeding_up(seed, false))
+    > mean(seed => slip_on_speeding_up(seed, true)) + 25
 }
 
 test "a puddle sprays, and washes a clogged tire" {
-  var world = ridden(blocks, 0.3, 9)
-  while world.bike.rear.hub.x < 900 { world.step(0.3) }
-  before = mud_on(world, :rear_tire)
+  kept = mean(seed => {
+    var world = World(seed, blocks)
+    ride_to(edit world, 0.3, 900)
+    before = mud_on_rear(world)
+    ride_to(edit world, 0.3, 1200)
+    expect world.grains.air.count(it => it.grain.soil == :water) > 20
+    mud_on_rear(world) / before
+  })
 
-  while world.bike.rear.hub.x < 1200 { world.step(0.3) }
-  expect world.grains.air.count(it => it.grain.soil == :water) > 20
-  expect mud_on(world, :rear_tire) < before * 2 / 3
+  expect kept < 2.0 / 3.0
+}
+
+fn ride_to_end(edit world: World, throttle: F32) -> Record {
+  number = world.run.number
+  for _ in 0..90 * 60 {
+    world.step(throttle)
+    if world.run.number > number { return world.records[0] }
+  }
+
+  panic("the run should have ended")
+}
+
+test "a lap ends with a record of the fender, and she rides on with a clean one" {
+  var world = World(1, blocks)
+  record = ride_to_end(edit world, 0.8)
+  expect record.ending == :finished and record.share == 1 and 20 < record.seconds < 30
+  expect record.spatter.size > 200 and world.grains.tally().fender == 0
+  expect world.share_ridden() < 0.01 and world.bike.speed() > 200
+}
+
+test "a slick bogs down on the clay climb, and she starts again from the trailhead" {
+  var world = World(1, slick)
+  record = ride_to_end(edit world, 0.5)
+  expect record.ending == :bogged and 0.55 < record.share < 0.72
+  expect world.bike.rear.hub.x == trailhead and world.run == Run { number: 2 }
+}
+
+test "after ten hard laps, the trail is still much as it was laid" {
+  set_time_limit(120s)
+  var world = World(1, blocks)
+  for _ in 0..10 { expect ride_to_end(edit world, 1).ending == :finished }
+  expect world.records.map(it => it.number) == [10, 9, 8, 7]
+
+  columns = List.filled_by(3000, k => 1000 + k)
+  grains = world.grains
+
+  // The last lap's ruts, and the crater below the jump, are still being raked.
+  expect columns.count(it => (grains.pile(:ground, it).size - trail.soil_depth).abs() <= 3) > 2850
+  expect columns.count(it => trail.top_grain(grains, it).soil == trail.stretch_at(it).soil) > 2700
+  expect columns.sum(it => grains.pile(:puddles, it).size) * 10 > columns.sum(trail.laid_water) * 8
 }
