@@ -1,16 +1,21 @@
-// The page.
+// The page: it passes input to the world, steps it 60 times a second, and draws it on each frame.
 import browser
 import gpu
 import graphics
-import ./camera { Camera }
+import icons { Icon }
 import ./draw/scene
+import ./outing { Outing }
+import ./panels/gauges { GrainCount, Readings, Throttle }
 import ./tooth
-import ./world { World, step_seconds }
+import ./world { step_seconds }
 
 var screen: HTMLCanvasElement? = none
 var has_gpu: Bool? = none
-var throttle: F32? = none
+
+// Where the throttle is being held, from 0 to 1.
+var hand: F32? = none
 var is_close = false
+var readings: Readings? = none
 
 // A browser may take its GPU away, as after a long sleep, and then have none for a while.
 task find_gpu {
@@ -25,10 +30,11 @@ task find_gpu {
   }
 }
 
+// The world keeps nothing on the GPU, so the ride goes on if that's lost.
 task play {
-  run while @has_gpu == true and @screen is some(canvas)
+  run while @screen is some(canvas)
 
-  var world = World(1, tooth.blocks), camera = Camera(world.bike)
+  var outing = Outing(tooth.blocks)
   var last_frame = await Window.next_frame(), unspent = step_seconds / 4
   loop {
     now = await Window.next_frame()
@@ -37,30 +43,74 @@ task play {
     unspent = min(unspent + F32(now - last_frame) / 1000, 4.25 * step_seconds)
     last_frame = now
     while unspent >= step_seconds {
-      world.step(@throttle else 0)
-      camera.follow(world.bike, @is_close, step_seconds)
+      outing.step(@hand, @is_close)
       unspent -= step_seconds
     }
 
-    graphics.resize_to_display(canvas)
-    scene.draw(world, camera, canvas)
+    @readings = Readings.of(outing)
+    if @has_gpu == true {
+      graphics.resize_to_display(canvas, most_pixels: 2_600_000)
+      scene.draw(outing.world, outing.camera, canvas)
+    }
   }
 }
 
-fn hold(event: PointerEvent) { @throttle = F32(event.x / max(event.width, 1.0)).clamp(0, 1) }
+// A key that's let go in another window is never reported.
+task release_on_leaving {
+  loop {
+    await Window.wait_for(["blur"])
+    @hand = none
+  }
+}
+
+// The keys 1 to 9 hold the throttle at that many ninths.
+fn throttle_for(key: Str) -> F32? {
+  digit = try key.to_int()
+  if digit >= 1 { F32(digit) / 9 } else { none }
+}
 
 view Page() {
-  <main>
-    <canvas
-      role="img"
-      aria-label="A mountain bike on a muddy trail in a forest"
-      on.mount={@screen = element}
-      on.pointerdown={hold(event)}
-      on.pointermove={if @throttle is not none { hold(event) }}
-      on.pointerup={@throttle = none}
-      on.pointercancel={@throttle = none}
-    ></canvas>
-    <label><input type="checkbox" role="switch" checked={edit @is_close}/>"Close-up"</label>
-    if @has_gpu == false { <p>"This page needs WebGPU."</p> }
+  <main
+    class="dark"
+    on.keydown={if throttle_for(event.key) is some(throttle) { @hand = throttle }}
+    on.keyup={if throttle_for(event.key) == @hand { @hand = none }}
+  >
+    <Trail/>
+    <header>
+      <h1>"Tread in Wet Clay"</h1>
+    </header>
+    <aside class="panel">
+      if @readings is some(readings) { <GrainCount tally={readings.tally}/> }
+      <div class="row">
+        <button class="small" aria-pressed={@is_close} on.click={@is_close = not @is_close}>
+          <Icon name={icons.zoom_in}/>"Close-up"
+        </button>
+      </div>
+    </aside>
+    if @readings is some(readings) { <Throttle readings={readings}/> }
+    if @has_gpu == false {
+      <p class="alert" role="alert">"This page needs WebGPU to show the ride."</p>
+    }
   </main>
+}
+
+view Trail() {
+  var is_pressed = false
+
+  fn hold(event: PointerEvent) {
+    @is_pressed = true
+    @hand = F32(event.x / max(event.width, 1.0)).clamp(0, 1)
+  }
+
+  fn release() { (@is_pressed, @hand) = (false, none) }
+
+  <canvas
+    role="img"
+    aria-label="A mountain biker on a trail of clay, gravel and puddles. Hold the pointer down, or a key from 1 to 9, to work the throttle."
+    on.mount={@screen = element}
+    on.pointerdown={if event.button == 0 { hold(event) }}
+    on.pointermove={if @is_pressed { hold(event) }}
+    on.pointerup={release()}
+    on.pointercancel={release()}
+  ></canvas>
 }

@@ -8,48 +8,50 @@ const window = vec2(900, 560)
 
 // The page, with a twin of its world that's stepped in time with it. The twin says where in the
 // picture each thing should be.
-data Viewing { tab: BrowserTab, world: World, camera: Camera }
+data Viewing { tab: BrowserTab, twin: Outing, hand: F32? = none, is_close: Bool = false }
 
 // The page runs without drawing, which is much quicker, until a test looks at it.
-fn Viewing.new() -> Viewing {
+fn Viewing.new(has_gpu: Bool = true) -> Viewing {
   tab = open_blank_tab()
-  tab.add_gpu()
+  if has_gpu { tab.add_gpu() }
   tab.resize(window.x.to_int_clamped(), window.y.to_int_clamped())
   tab.set_frame_rate(20)
   tab.visit("/")
-  tab.set_gpu_drawing(false)
+  if has_gpu { tab.set_gpu_drawing(false) }
   wait(10ms)
-  world = World(1, tooth.blocks)
-  Viewing { tab, camera: Camera(world.bike), world }
+  Viewing { tab, twin: Outing(tooth.blocks) }
 }
 
 // Each frame is three of the world's steps.
-fn Viewing.run(edit self, frames: Int, throttle: F32) {
+fn Viewing.run(edit self, frames: Int) {
   wait(50ms * frames)
-  for _ in 0..3 * frames {
-    @world.step(throttle)
-    @camera.follow(@world.bike, false, step_seconds)
-  }
+  for _ in 0..3 * frames { @twin.step(@hand, @is_close) }
 }
 
-fn Viewing.look(edit self, throttle: F32) {
+fn Viewing.hold(edit self, throttle: F32) {
+  @tab.point_at(css("canvas"), F64(throttle * window.x), 380.0)
+  if @hand is none { @tab.pointer_down() }
+  @hand = throttle
+}
+
+fn Viewing.look(edit self) {
   @tab.set_gpu_drawing(true)
-  @run(2, throttle)
+  @run(2)
 }
 
 fn Viewing.color_at(self, place: Vec2) -> TestColor {
-  view = @camera.shot(@world.bike, window, 0).camera()
+  view = @twin.camera.shot(@twin.world.bike, window, 0).camera()
   pixel = (place - view.top_left) / view.size * window
   @tab.color_at(css("canvas"), F64(pixel.x), F64(pixel.y))
 }
 
 // The place is measured from the rear hub, along the bike.
 fn Viewing.color_on_bike(self, x: F32, y: F32) -> TestColor {
-  @color_at(@world.bike.rear.hub + vec2(x, y).rotate(@world.bike.heading()))
+  @color_at(@twin.world.bike.rear.hub + vec2(x, y).rotate(@twin.world.bike.heading()))
 }
 
 fn Viewing.color_in_ground(self, column: Int, depth: Int) -> TestColor {
-  @color_at(vec2(F32(column) + 0.5, F32(trail.ground_height(@world.grains, column) - depth)))
+  @color_at(vec2(F32(column) + 0.5, F32(trail.ground_height(@twin.world.grains, column) - depth)))
 }
 
 fn is_clay(it: TestColor) -> Bool { it.r > 80 and it.r > it.g + 30 and it.r > it.b + 45 }
@@ -63,7 +65,7 @@ fn is_blue(it: TestColor) -> Bool { it.b > it.r + 90 }
 test "the first screen has a rider on her bike, on a trail in a forest" {
   set_time_limit(120s)
   var page = Viewing()
-  page.look(0)
+  page.look()
 
   sky = page.color_on_bike(150, 170)
   expect sky.b > sky.r + 10
@@ -72,7 +74,7 @@ test "the first screen has a rider on her bike, on a trail in a forest" {
 
   expect is_yellow(page.color_on_bike(52, 91))
   expect is_blue(page.color_on_bike(80, 18))
-  for wheel in [page.world.bike.rear, page.world.bike.front] {
+  for wheel in [page.twin.world.bike.rear, page.twin.world.bike.front] {
     // Sector 160 is the middle of a knob, and 168 is the middle of a groove.
     expect is_black(page.color_at(wheel.hub + wheel.outward(160) * 44))
     expect not is_black(page.color_at(wheel.hub + wheel.outward(168) * 44))
@@ -82,12 +84,11 @@ test "the first screen has a rider on her bike, on a trail in a forest" {
 test "the pointer drives her into the clay, which packs the tire" {
   set_time_limit(120s)
   var page = Viewing()
-  page.tab.point_at(css("canvas"), 450.0, 300.0)
-  page.tab.pointer_down()
-  page.run(50, 0.5)
-  page.look(0.5)
+  page.hold(0.5)
+  page.run(50)
+  page.look()
 
-  (grains, rear) = (page.world.grains, page.world.bike.rear)
+  (grains, rear) = (page.twin.world.grains, page.twin.world.bike.rear)
   var packed = 0
   for sector in 0..rear.surface.size by 3 {
     at = rear.place_of(sector, 1)
@@ -97,4 +98,46 @@ test "the pointer drives her into the clay, which packs the tire" {
   }
 
   expect packed >= 2
+}
+
+test "the count of the grains follows the ride, and its total never changes" {
+  var page = Viewing(has_gpu: false)
+  page.run(1)
+  total = page.tab.texts(css(".tally dd"))[4]
+
+  page.hold(0.95)
+  page.run(60)
+  tally = page.twin.world.grains.tally()
+  counts = [tally.ground, tally.tires, tally.air, tally.fender]
+  expect counts.all(it => it > 20)
+  expect page.tab.texts(css(".tally dd")) == counts.map(it => it.with_commas()) + [total]
+  expect page.tab.texts(css(".tally dt"))
+    == ["In the ground", "On the tires", "In the air", "On the fender", "All grains"]
+}
+
+test "the pointer and the number keys work the throttle" {
+  var page = Viewing(has_gpu: false)
+  page.run(1)
+  expect page.tab.is_visible("Press and hold to take over. Further right is faster.")
+
+  page.hold(0.25)
+  page.run(20)
+  expect page.tab.is_visible("Throttle 25%") and page.tab.is_visible("Gripping")
+  page.hold(0.95)
+  page.run(15)
+  expect page.tab.is_visible("Throttle 95%") and page.tab.is_visible("Spinning")
+  page.tab.pointer_up()
+  wait(100ms)
+  expect page.tab.is_visible("Throttle 0%")
+
+  page.tab.key_down("3")
+  wait(100ms)
+  expect page.tab.is_visible("Throttle 33%")
+  page.tab.key_up("3")
+  wait(100ms)
+  expect page.tab.is_visible("Throttle 0%")
+}
+
+test "a browser with no GPU is told so" {
+  expect Viewing(has_gpu: false).tab.is_visible("This page needs WebGPU to show the ride.")
 }

@@ -1,0 +1,64 @@
+// What the page says about the ride: where the grains are, and how the throttle and tire are doing.
+import ../bike { spinning_slip, top_rim_speed }
+import ../grains { Tally }
+import ../outing { Outing }
+
+// `speed` is on the throttle's scale, so the gap between the two is what's lost to slip and effort.
+pub data Readings {
+  tally: Tally,
+  throttle: F32,
+  speed: F32,
+  traction: Traction,
+  is_riding_alone: Bool,
+}
+
+pub table Traction | label: Str {
+  gripping         | "Gripping"
+  spinning         | "Spinning"
+}
+
+pub fn Readings.of(outing: Outing) -> Readings {
+  bike = outing.world.bike
+  Readings {
+    tally: outing.world.grains.tally(),
+    throttle: outing.pilot.throttle,
+    speed: (bike.speed() / top_rim_speed).clamp(0, 1),
+    traction: if outing.slip > spinning_slip * 2 { :spinning } else { :gripping },
+    is_riding_alone: outing.pilot.is_riding_alone(),
+  }
+}
+
+pub fn percent(share: F32) -> Int { (share * 100).round().to_int_clamped(0, 100) }
+
+pub view GrainCount(tally: Tally) {
+  <dl class="tally" aria-label="Where the grains are">
+    <Count place="In the ground" grains={tally.ground}/>
+    <Count place="On the tires" grains={tally.tires}/>
+    <Count place="In the air" grains={tally.air}/>
+    <Count place="On the fender" grains={tally.fender}/>
+    <Count place="All grains" grains={tally.total()}/>
+  </dl>
+}
+
+view Count(place: Str, grains: Int) {
+  <div><dt>{place}</dt><dd>{grains.with_commas()}</dd></div>
+}
+
+// It's as wide as the window, so that the end of the bar is under the pointer that holds it.
+pub view Throttle(readings: Readings) {
+  <div class="throttle">
+    <div class="effort" style.width="{percent(readings.throttle)}%"></div>
+    <div class="speed" style.width="{percent(readings.speed)}%"></div>
+    <p class="setting">
+      <strong>"Throttle {percent(readings.throttle)}%"</strong>
+      <span class="traction {readings.traction.name}">{readings.traction.label}</span>
+    </p>
+    <p class="hint">
+      if readings.is_riding_alone {
+        "Press and hold to take over. Further right is faster."
+      } else {
+        "Further right is faster. Let go to coast."
+      }
+    </p>
+  </div>
+}
