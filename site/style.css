@@ -32,3 +32,17 @@ aside button { flex: 1; }
 .speed { height: 3px; background: #86c3c8; }
 .traction.gripping { color: #b6e3c2; }
 .traction.spinning { color: var(--sun); }
+
+/* The workbench */
+header.panel { left: var(--edge); width: 296px; }
+header p { margin: 2px 0 8px; color: #c4d3cf; }
+header .segmented { display: flex; margin-top: 8px; }
+header .segmented button { flex: 1; padding-inline: 0; }
+.carving { display: block; width: 100%; border-radius: 6px; background: #cfc8b2; touch-action: none; cursor: crosshair; }
+.carving .sheet { fill: var(--cream); }
+.carving .peg { fill: #8d8570; }
+.carving .neighbors { fill: #74746f; }
+.carving .tooth { fill: #23252b; }
+.carving .sidewall { fill: #d2ab72; }
+.carving .cursor { fill: none; }
+.carving:focus-visible .cursor { fill: var(--clay); }

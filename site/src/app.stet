@@ -6,6 +6,7 @@ import icons { Icon }
 import ./draw/scene
 import ./outing { Outing }
 import ./panels/gauges { GrainCount, Readings, Throttle }
+import ./panels/workbench { Workbench }
 import ./tooth
 import ./world { step_seconds }
 
@@ -14,6 +15,7 @@ var has_gpu: Bool? = none
 
 // Where the throttle is being held, from 0 to 1.
 var hand: F32? = none
+var carved = tooth.blocks
 var is_close = false
 var readings: Readings? = none
 
@@ -34,7 +36,7 @@ task find_gpu {
 task play {
   run while @screen is some(canvas)
 
-  var outing = Outing(tooth.blocks)
+  var outing = Outing(@carved)
   var last_frame = await Window.next_frame(), unspent = step_seconds / 4
   loop {
     now = await Window.next_frame()
@@ -42,6 +44,7 @@ task play {
     // Steps are all the same length. A hidden tab gets no frames, so the gap is limited.
     unspent = min(unspent + F32(now - last_frame) / 1000, 4.25 * step_seconds)
     last_frame = now
+    outing.world.fit(@carved)
     while unspent >= step_seconds {
       outing.step(@hand, @is_close)
       unspent -= step_seconds
@@ -76,8 +79,10 @@ view Page() {
     on.keyup={if throttle_for(event.key) == @hand { @hand = none }}
   >
     <Trail/>
-    <header>
+    <header class="panel">
       <h1>"Tread in Wet Clay"</h1>
+      <p>"Draw one tooth. It repeats around the tire."</p>
+      <Workbench carved={edit @carved}/>
     </header>
     <aside class="panel">
       if @readings is some(readings) { <GrainCount tally={readings.tally}/> }

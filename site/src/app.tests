@@ -141,3 +141,34 @@ test "the pointer and the number keys work the throttle" {
 test "a browser with no GPU is told so" {
   expect Viewing(has_gpu: false).tab.is_visible("This page needs WebGPU to show the ride.")
 }
+
+test "a tooth that's drawn on the workbench appears all around the tire" {
+  set_time_limit(120s)
+  var page = Viewing()
+  page.tab.click("Slick")
+
+  // The drawing has five grains to the left of the tooth, and nine above the casing.
+  page.tab.point_at(css(".carving"), 5.5, 2.0)
+  page.tab.pointer_down()
+  page.tab.point_at(css(".carving"), 8.5, 2.0)
+  page.tab.pointer_up()
+  page.twin.world.fit(tooth.Tooth { heights: [7, 7, 7, 7, 0, 0, 0, 0, 0, 0, 0, 0, 0, 0] })
+  page.look()
+
+  wheel = page.twin.world.bike.rear
+  for first in [140, 168, 196] {
+    expect is_black(page.color_at(wheel.hub + wheel.outward(first + 1) * 46))
+    expect not is_black(page.color_at(wheel.hub + wheel.outward(first + 7) * 44))
+  }
+}
+
+test "the arrow keys carve the tooth too" {
+  tab = Viewing(has_gpu: false).tab
+  expect tab.attribute("Block", "aria-pressed") == "true"
+  tab.click("Slick")
+  for key in ["left", "up", "up", "up", "down"] { tab.press_in(css(".carving"), key) }
+
+  expect tab.attribute("Slick", "aria-pressed") == "false"
+  expect tab.attribute(css(".tooth"), "points") is some(corners)
+    and corners.contains("11,9 11,7 12,7 12,9")
+}

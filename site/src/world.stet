@@ -49,6 +49,9 @@ pub fn World.share_ridden(self) -> F32 { (@distance() / trail.length).clamp(0, 1
 
 fn World.distance(self) -> F32 { @bike.rear.hub.x - trailhead }
 
+// The tread can be changed on the move. Any mud stays on top of the new rubber.
+pub fn World.fit(edit self, tooth: Tooth) { (@bike.rear.tooth, @bike.front.tooth) = (tooth, tooth) }
+
 // The throttle runs from 0 to 1.
 pub fn World.step(edit self, throttle: F32) {
   @time += step_seconds

@@ -1,0 +1,102 @@
+// Where the tooth is carved. It's drawn as it looks on top of the wheel, between its neighbors.
+import ../tooth { Tooth, tallest_knob, tooth_width }
+
+// The drawing is measured in grains. It shows this much of each neighbor, and of the casing.
+const margin = 5
+const casing = 2
+const width = tooth_width + 2 * margin
+const floor = tallest_knob + 2
+const height = floor + casing
+
+table Pattern | label: Str | tooth: Tooth {
+  blocks      | "Block"    | tooth.blocks
+  spikes      | "Spike"    | Tooth { heights: [0, 0, 0, 0, 0, 3, 7, 7, 3, 0, 0, 0, 0, 0] }
+  scoops      | "Scoop"    | Tooth { heights: [0, 0, 0, 1, 2, 3, 4, 5, 6, 7, 7, 0, 0, 0] }
+  file        | "File"     | Tooth { heights: [0, 4, 4, 4, 4, 4, 0, 0, 4, 4, 4, 4, 4, 0] }
+  slick       | "Slick"    | tooth.slick
+}
+
+pub view Workbench(edit carved: Tooth) {
+  <Carving carved={edit @carved}/>
+  <div class="segmented" role="group" aria-label="Patterns to start from">
+    for pattern in Pattern.all {
+      <button
+        class="small"
+        aria-pressed={@carved == pattern.tooth}
+        on.click={@carved = pattern.tooth}
+      >
+        {pattern.label}
+      </button>
+    }
+  </div>
+}
+
+view Carving(edit carved: Tooth) {
+  // This is where the knife last was, while it's held down.
+  var knife: tooth.Cut? = none
+  var cursor = tooth_width / 2
+
+  fn cut(event: PointerEvent) {
+    x = event.x / max(event.width, 1.0) * F64(width) - F64(margin)
+    y = F64(floor) - event.y / max(event.height, 1.0) * F64(height)
+    to = tooth.Cut {
+      sector: x.floor().to_int_clamped(-margin, tooth_width + margin),
+      height: y.round().to_int_clamped(0, tallest_knob),
+    }
+
+    @carved.carve(@knife else to, to)
+    @knife = to
+  }
+
+  fn nudge(change: Int) {
+    to = tooth.Cut {
+      sector: @cursor,
+      height: (@carved.height_at(@cursor) + change).clamp(0, tallest_knob),
+    }
+
+    @carved.carve(to, to)
+  }
+
+  <svg
+    class="carving"
+    viewBox="0 0 {width} {height}"
+    role="application"
+    tabindex="0"
+    aria-label="The tooth. Drag to draw its outline, or use the arrow keys."
+    on.pointerdown={cut(event)}
+    on.pointermove={if @knife is not none { cut(event) }}
+    on.pointerup={@knife = none}
+    on.pointercancel={@knife = none}
+    on.keydown.left.prevent={@cursor = (@cursor - 1).floor_mod(tooth_width)}
+    on.keydown.right.prevent={@cursor = (@cursor + 1).floor_mod(tooth_width)}
+    on.keydown.up.prevent={nudge(1)}
+    on.keydown.down.prevent={nudge(-1)}
+  >
+    <rect class="sheet" x={margin} width={tooth_width} height={floor}/>
+    for sector in 0..tooth_width {
+      for level in 1..=tallest_knob {
+        <circle class="peg" cx={F64(margin + sector) + 0.5} cy={floor - level} r="0.07"/>
+      }
+    }
+    <polygon class="neighbors" points={outline(@carved, -margin, tooth_width + margin, margin)}/>
+    <polygon class="tooth" points={outline(@carved, 0, tooth_width, margin)}/>
+    <rect class="sidewall" y={F64(height) - 0.8} width={width} height="0.8"/>
+    <circle
+      class="cursor"
+      cx={F64(margin + @cursor) + 0.5}
+      cy={floor - @carved.height_at(@cursor)}
+      r="0.4"
+    />
+  </svg>
+}
+
+// The corners of the rubber from one sector up to another, moved right by `shift`.
+fn outline(carved: Tooth, first: Int, end: Int, shift: Int) -> Text {
+  var corners = "{first + shift},{height}"
+  for sector in first..end {
+    y = floor - carved.height_at(sector)
+    corners.add(" {sector + shift},{y} {sector + shift + 1},{y}")
+  }
+
+  "{corners} {end + shift},{height}"
+}
