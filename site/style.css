@@ -28,7 +28,7 @@ aside button { flex: 1; }
 .throttle p { position: relative; margin: 0; white-space: nowrap; font-variant-numeric: tabular-nums; }
 .throttle strong { display: inline-block; min-width: 8.2em; }
 .effort, .speed { position: absolute; left: 0; bottom: 0; transition: width 80ms linear; }
-.effort { top: 0; background: linear-gradient(90deg, #3a2015, #8a4222); border-right: 3px solid var(--sun); }
+.effort { top: 0; background: linear-gradient(90deg, #3a2015, #8a4222); border-top: 3px solid var(--sun); }
 .speed { height: 3px; background: #86c3c8; }
 .traction.gripping { color: #b6e3c2; }
 .traction.spinning { color: var(--sun); }
@@ -46,3 +46,48 @@ header .segmented button { flex: 1; padding-inline: 0; }
 .carving .sidewall { fill: #d2ab72; }
 .carving .cursor { fill: none; }
 .carving:focus-visible .cursor { fill: var(--clay); }
+
+/* The logbook */
+.rack {
+  position: fixed; left: 42%; right: var(--edge); bottom: 44px; height: 80px; margin: 0; padding: 0;
+  display: flex; flex-flow: row-reverse wrap; gap: 8px; overflow: hidden; list-style: none; pointer-events: none;
+}
+.rack li { position: relative; width: 168px; height: 80px; margin: 0; border-radius: 10px; background: rgb(22 38 40 / 0.9); }
+.rack li > * { position: absolute; right: 10px; line-height: 1.2; }
+.rack .fender { left: 6px; top: 5px; width: 112px; }
+.rack .fender path { fill: none; stroke: var(--cream); stroke-linecap: round; }
+.rack .tread { top: 12px; width: 42px; fill: #c4d3cf; }
+.rack strong { bottom: 22px; }
+.rack small { bottom: 7px; color: #c4d3cf; font-size: 12px; }
+.progress { margin-top: 10px; }
+.progress svg { display: block; width: 100%; overflow: visible; }
+.progress p { margin: 3px 0 0; font-variant-numeric: tabular-nums; }
+.progress circle { fill: var(--sun); stroke: #1c1412; }
+.progress .clay { fill: var(--clay); }
+.progress .loam { fill: #86683f; }
+.progress .gravel { fill: #a5a39d; }
+.progress .water { fill: #86c3c8; }
+.toasts { --toasts-inset: auto auto 60px var(--edge); }
+
+@media (max-width: 620px) {
+  :root { --font-size: 13px; --edge: 8px; }
+  header.panel { width: calc(100% - 182px); padding: 8px; }
+  header p { font-size: 12px; }
+  header .segmented button { font-size: 11px; }
+  h1 { font-size: 16px; }
+  aside.panel { width: 160px; padding: 8px; }
+  aside .row { flex-wrap: wrap; }
+  .rack { left: var(--edge); bottom: 60px; }
+  .throttle { height: 52px; flex-direction: column; align-items: start; justify-content: center; }
+}
+
+@media (max-height: 520px) {
+  :root { --font-size: 12px; --edge: 8px; }
+  header.panel { width: 210px; padding: 8px; }
+  header p, .rack li:nth-child(n + 2) { display: none; }
+  h1 { margin-bottom: 4px; font-size: 15px; }
+  aside.panel { width: 200px; padding: 8px; }
+  .progress svg { display: none; }
+  .rack { bottom: 28px; }
+  .throttle { height: 24px; }
+}

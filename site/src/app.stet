@@ -3,10 +3,13 @@ import browser
 import gpu
 import graphics
 import icons { Icon }
+import widgets/toasts
 import ./draw/scene
 import ./outing { Outing }
 import ./panels/gauges { GrainCount, Readings, Throttle }
+import ./panels/logbook { Progress, Rack }
 import ./panels/workbench { Workbench }
+import ./run { Record }
 import ./tooth
 import ./world { step_seconds }
 
@@ -17,7 +20,9 @@ var has_gpu: Bool? = none
 var hand: F32? = none
 var carved = tooth.blocks
 var is_close = false
+var starts_over = false
 var readings: Readings? = none
+var records: List<Record> = []
 
 // A browser may take its GPU away, as after a long sleep, and then have none for a while.
 task find_gpu {
@@ -45,16 +50,30 @@ task play {
     unspent = min(unspent + F32(now - last_frame) / 1000, 4.25 * step_seconds)
     last_frame = now
     outing.world.fit(@carved)
+    if replace(edit @starts_over, false) { outing.world.end_run(:abandoned) }
     while unspent >= step_seconds {
       outing.step(@hand, @is_close)
       unspent -= step_seconds
     }
 
-    @readings = Readings.of(outing)
+    report(outing)
     if @has_gpu == true {
       graphics.resize_to_display(canvas, most_pixels: 2_600_000)
       scene.draw(outing.world, outing.camera, canvas)
     }
+  }
+}
+
+fn report(outing: Outing) {
+  @readings = Readings.of(outing)
+  latest = outing.world.records.first() else return
+  if latest.number == @records.first()?.number { return }
+
+  @records = outing.world.records
+  if latest.ending == :bogged {
+    toasts.show(
+      "She bogged down, and walked back. Try square edges, or more speed to clear the grooves."
+    )
   }
 }
 
@@ -85,14 +104,28 @@ view Page() {
       <Workbench carved={edit @carved}/>
     </header>
     <aside class="panel">
-      if @readings is some(readings) { <GrainCount tally={readings.tally}/> }
+      if @readings is some(readings) {
+        <GrainCount tally={readings.tally}/>
+        <Progress
+          number={readings.run.number}
+          seconds={readings.run.seconds}
+          share={readings.share_ridden}
+        />
+      }
       <div class="row">
         <button class="small" aria-pressed={@is_close} on.click={@is_close = not @is_close}>
           <Icon name={icons.zoom_in}/>"Close-up"
         </button>
+        <button class="small" on.click={@starts_over = true}>
+          <Icon name={icons.rotate_ccw}/>"Restart"
+        </button>
       </div>
     </aside>
-    if @readings is some(readings) { <Throttle readings={readings}/> }
+    <Rack records={@records}/>
+    if @readings is some(readings) {
+      <Throttle readings={readings}/>
+    }
+    <toasts.ToastList/>
     if @has_gpu == false {
       <p class="alert" role="alert">"This page needs WebGPU to show the ride."</p>
     }

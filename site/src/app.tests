@@ -172,3 +172,32 @@ test "the arrow keys carve the tooth too" {
   expect tab.attribute(css(".tooth"), "points") is some(corners)
     and corners.contains("11,9 11,7 12,7 12,9")
 }
+
+test "each run leaves its fender on the rack, newest first" {
+  set_time_limit(120s)
+  var page = Viewing(has_gpu: false)
+  expect page.tab.count(css(".rack li")) == 0
+  page.hold(0.95)
+  page.run(500)
+  lap = page.twin.world.records[0]
+  expect page.tab.texts(css(".rack strong")) == ["Lap in {lap.seconds.to_fixed(1)} s"]
+  expect page.tab.texts(css(".rack small")) == ["Run 1, {lap.spatter.size} grains"]
+  expect page.tab.count(css(".rack circle")) == lap.spatter.size > 200
+  expect page.tab.is_visible("Run 2: {page.twin.world.run.seconds.to_fixed(1)} s")
+
+  page.tab.pointer_up()
+  page.tab.click("Restart")
+  wait(50ms)
+  share = (page.twin.world.share_ridden() * 100).round()
+  expect page.tab.texts(css(".rack strong"))[0] == "Quit at {share.to_fixed(0)}%" and share > 5
+  expect page.tab.count(css(".rack li")) == 2
+}
+
+test "she's told why when a slick bogs down" {
+  set_time_limit(120s)
+  tab = Viewing(has_gpu: false).tab
+  tab.click("Slick")
+  tab.key_down("5")
+  expect test_tabs.becomes_true(70s, () => tab.has_text(css("body"), "She bogged down"))
+  expect tab.has_text(css(".rack strong"), "Bogged at")
+}

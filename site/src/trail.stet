@@ -36,7 +36,7 @@ const landmarks: [Landmark; _] = [
   Landmark { column: 2760, height: 14 },
   Landmark { column: 3080, height: -16 },
   Landmark { column: 3350, height: 4 },
-  Landmark { column: 4100, height: 66 },
+  Landmark { column: 4100, height: 78 },
   Landmark { column: 4560, height: 8 },
   Landmark { column: 4850, height: 34 },
   Landmark { column: 5100, height: 8 },

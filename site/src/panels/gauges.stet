@@ -2,6 +2,7 @@
 import ../bike { spinning_slip, top_rim_speed }
 import ../grains { Tally }
 import ../outing { Outing }
+import ../run { Run }
 
 // `speed` is on the throttle's scale, so the gap between the two is what's lost to slip and effort.
 pub data Readings {
@@ -10,6 +11,8 @@ pub data Readings {
   speed: F32,
   traction: Traction,
   is_riding_alone: Bool,
+  run: Run,
+  share_ridden: F32,
 }
 
 pub table Traction | label: Str {
@@ -25,6 +28,8 @@ pub fn Readings.of(outing: Outing) -> Readings {
     speed: (bike.speed() / top_rim_speed).clamp(0, 1),
     traction: if outing.slip > spinning_slip * 2 { :spinning } else { :gripping },
     is_riding_alone: outing.pilot.is_riding_alone(),
+    run: outing.world.run,
+    share_ridden: outing.world.share_ridden(),
   }
 }
 

@@ -90,6 +90,13 @@ view Carving(edit carved: Tooth) {
   </svg>
 }
 
+// A small picture of three teeth.
+pub view Tread(carved: Tooth) {
+  <svg class="tread" viewBox="0 0 {3 * tooth_width} {height}" aria-hidden="true">
+    <polygon points={outline(carved, 0, 3 * tooth_width, 0)}/>
+  </svg>
+}
+
 // The corners of the rubber from one sector up to another, moved right by `shift`.
 fn outline(carved: Tooth, first: Int, end: Int, shift: Int) -> Text {
   var corners = "{first + shift},{height}"
