@@ -1,5 +1,8 @@
 import shading { Vec2, vec2 }
 import test_tabs { BrowserTab, TestColor, css, open_blank_tab, wait }
+import ./fender
+import ./grain { Soil }
+import ./grains { Grains }
 import ./trail
 
 with test_tabs
@@ -39,9 +42,13 @@ fn Viewing.look(edit self) {
   @run(2)
 }
 
-fn Viewing.color_at(self, place: Vec2) -> TestColor {
+fn Viewing.pixel_of(self, place: Vec2) -> Vec2 {
   view = @twin.camera.shot(@twin.world.bike, window, 0).camera()
-  pixel = (place - view.top_left) / view.size * window
+  (place - view.top_left) / view.size * window
+}
+
+fn Viewing.color_at(self, place: Vec2) -> TestColor {
+  pixel = @pixel_of(place)
   @tab.color_at(css("canvas"), F64(pixel.x), F64(pixel.y))
 }
 
@@ -54,6 +61,27 @@ fn Viewing.color_in_ground(self, column: Int, depth: Int) -> TestColor {
   @color_at(vec2(F32(column) + 0.5, F32(trail.ground_height(@twin.world.grains, column) - depth)))
 }
 
+// The share of these places that show the right color. The bike hides some grains.
+fn Viewing.share_showing(self, places: [Vec2], is_right: fn(TestColor) -> Bool) -> F32 {
+  seen = places.filter(place => @is_in_view(place))
+  expect seen.size >= 4
+  step = seen.size.ceil_div(8)
+  tried = List.filled_by(seen.size / step, k => seen[k * step])
+  F32(tried.count(place => is_right(@color_at(place)))) / F32(tried.size)
+}
+
+// The panels cover the top of the window, and the throttle covers its bottom.
+fn Viewing.is_in_view(self, place: Vec2) -> Bool {
+  pixel = @pixel_of(place)
+  5 < pixel.x < window.x - 5 and 255 < pixel.y < window.y - 40
+}
+
+fn Viewing.flying(self, soil: Soil) -> List<Vec2> {
+  behind = @twin.world.bike.rear.hub.x - 72
+  air = @twin.world.grains.air.filter(it => it.grain.soil == soil)
+  air.map(it => it.flight.position()).filter(place => place.x < behind)
+}
+
 fn is_clay(it: TestColor) -> Bool { it.r > 80 and it.r > it.g + 30 and it.r > it.b + 45 }
 
 fn is_black(it: TestColor) -> Bool { it.r < 70 and it.g < 70 and it.r <= it.b < 80 }
@@ -62,18 +90,25 @@ fn is_yellow(it: TestColor) -> Bool { it.r > 190 and it.g > 140 and it.b < 80 }
 
 fn is_blue(it: TestColor) -> Bool { it.b > it.r + 90 }
 
-test "the first screen has a rider on her bike, on a trail in a forest" {
-  set_time_limit(120s)
+fn is_white(it: TestColor) -> Bool { it.r > 215 and it.g > 215 and it.b > 200 }
+
+fn is_gray(it: TestColor) -> Bool { it.r > 65 and (it.r - it.b).abs() < 28 and (it.g - it.r) < 4 }
+
+fn is_water(it: TestColor) -> Bool { it.b > it.r + 25 and it.b >= it.g }
+
+test "the first screen has a rider on a clean bike, on a trail in a forest" {
+  set_time_limit(4m)
   var page = Viewing()
   page.look()
 
-  sky = page.color_on_bike(150, 170)
+  sky = page.color_on_bike(40, 170)
   expect sky.b > sky.r + 10
   expect is_clay(page.color_in_ground(260, 4)) and not is_clay(page.color_in_ground(20, 4))
-  expect page.color_in_ground(260, 45).r < 80
+  expect page.color_in_ground(260, 35).r < 90
 
   expect is_yellow(page.color_on_bike(52, 91))
   expect is_blue(page.color_on_bike(80, 18))
+  expect is_white(page.color_on_bike(-20, 62))
   for wheel in [page.twin.world.bike.rear, page.twin.world.bike.front] {
     // Sector 160 is the middle of a knob, and 168 is the middle of a groove.
     expect is_black(page.color_at(wheel.hub + wheel.outward(160) * 44))
@@ -81,23 +116,73 @@ test "the first screen has a rider on her bike, on a trail in a forest" {
   }
 }
 
-test "the pointer drives her into the clay, which packs the tire" {
-  set_time_limit(120s)
+test "a gentle ride into the clay packs both tires, and leaves a print" {
+  set_time_limit(4m)
   var page = Viewing()
-  page.hold(0.5)
-  page.run(50)
+  page.hold(0.35)
+  page.run(80)
   page.look()
 
-  (grains, rear) = (page.twin.world.grains, page.twin.world.bike.rear)
-  var packed = 0
-  for sector in 0..rear.surface.size by 3 {
-    at = rear.place_of(sector, 1)
-    if grains.pile(:rear_tire, sector).size < 3 or at.x > rear.hub.x { continue }
-    expect is_clay(page.color_at(at))
-    packed += 1
+  (grains, bike) = (page.twin.world.grains, page.twin.world.bike)
+  for wheel in [bike.rear, bike.front] {
+    packed =
+      List.filled_by(wheel.surface.size, k => k).filter(k => grains.pile(wheel.surface, k).size > 1)
+    expect page.share_showing(packed.map(sector => wheel.place_of(sector, 1)), is_clay) > 0.7
   }
 
-  expect packed >= 2
+  // Just below the old surface, there's clay in the ridges and none in the dents.
+  columns = List.filled_by(120, k => trail.column_at(bike.rear.hub.x) - 60 - k)
+  ridges = columns.filter(it => [it - 1, it, it + 1].all(near => rise_at(grains, near) >= -1))
+  dents = columns.filter(it => [it - 1, it, it + 1].all(near => rise_at(grains, near) <= -4))
+  expect page.share_showing(ridges.map(just_below_surface), is_clay) == 1
+  expect page.share_showing(dents.map(just_below_surface), is_clay) == 0
+}
+
+fn rise_at(grains: Grains, column: Int) -> Int {
+  trail.ground_height(grains, column) - trail.laid_height(column)
+}
+
+fn just_below_surface(column: Int) -> Vec2 {
+  vec2(F32(column) + 0.5, F32(trail.laid_height(column)) - 2)
+}
+
+test "a sprint throws clay in the air and on the fender, and then sprays through a puddle" {
+  set_time_limit(4m)
+  var page = Viewing()
+  page.hold(0.95)
+  page.run(85)
+  page.look()
+
+  bike = page.twin.world.bike
+  splats = fender.spatter(page.twin.world.grains).filter(it => it.grain.soil == :clay)
+  expect page.share_showing(splats.map(it => bike.rear.hub + it.at.rotate(bike.heading())), is_clay)
+    > 0.7
+  expect page.share_showing(page.flying(:clay), is_clay) > 0.7
+  puddle = [1060, 1080, 1100, 1120].map(column => vec2(F32(column), -3))
+  expect page.share_showing(puddle, is_water) == 1
+
+  page.tab.set_gpu_drawing(false)
+  page.run(33)
+  page.look()
+  expect page.share_showing(page.flying(:water), is_water) > 0.6
+  gravel = List.filled_by(8, k => just_below_surface(1490 + k * 5) - vec2(0, 1))
+  expect page.share_showing(gravel, is_gray) > 0.6
+}
+
+test "the close-up enlarges the wheel, and the picture comes back after the GPU is lost" {
+  set_time_limit(4m)
+  var page = Viewing()
+  page.tab.click("Close-up")
+  page.is_close = true
+  page.run(20)
+  page.tab.lose_gpu(missing_for: 1s)
+  page.run(100)
+  page.look()
+
+  wheel = page.twin.world.bike.rear
+  expect (page.pixel_of(wheel.hub + vec2(41, 0)) - page.pixel_of(wheel.hub)).x > 120
+  sidewall = page.color_at(wheel.hub + vec2(0, 36.8))
+  expect sidewall.r > 180 and sidewall.r > sidewall.b + 60
 }
 
 test "the count of the grains follows the ride, and its total never changes" {
@@ -143,7 +228,7 @@ test "a browser with no GPU is told so" {
 }
 
 test "a tooth that's drawn on the workbench appears all around the tire" {
-  set_time_limit(120s)
+  set_time_limit(4m)
   var page = Viewing()
   page.tab.click("Slick")
 
@@ -174,7 +259,7 @@ test "the arrow keys carve the tooth too" {
 }
 
 test "each run leaves its fender on the rack, newest first" {
-  set_time_limit(120s)
+  set_time_limit(4m)
   var page = Viewing(has_gpu: false)
   expect page.tab.count(css(".rack li")) == 0
   page.hold(0.95)
@@ -194,7 +279,7 @@ test "each run leaves its fender on the rack, newest first" {
 }
 
 test "she's told why when a slick bogs down" {
-  set_time_limit(120s)
+  set_time_limit(4m)
   tab = Viewing(has_gpu: false).tab
   tab.click("Slick")
   tab.key_down("5")

@@ -11,6 +11,7 @@ const subsoil = srgb(0x4a2e22)
 const deep_earth = srgb(0x1c1412)
 const stone = srgb(0x5b4d45)
 const moss = srgb(0x2f4d2a)
+const rut_wall = srgb(0x55553a)
 const grass = srgb(0x86a04a)
 
 const strip_width = 8
@@ -23,11 +24,7 @@ pub fn draw(edit pass: RenderPass, shot: Shot) {
   var strips = List<Strip>()
   for k in shot.first_column().floor_div(strip_width)..=shot.last_column().floor_div(strip_width) {
     (left, right) = (k * strip_width, (k + 1) * strip_width)
-    strips.push(Strip {
-      x: F32(left),
-      left: F32(trail.laid_height(left)),
-      right: F32(trail.laid_height(right)),
-    })
+    strips.push(Strip { x: F32(left), left: bank_height(left), right: bank_height(right) })
   }
 
   pass.draw_quads(
@@ -43,6 +40,11 @@ pub fn draw(edit pass: RenderPass, shot: Shot) {
       if above > 0 { bank(place.x, above, shot) } else { underground(place, -above).opaque() }
     },
   )
+}
+
+// The bank stands a little above the trail and its puddles, as a plain ground for the prints.
+fn bank_height(column: Int) -> F32 {
+  F32(trail.laid_height(column) + trail.laid_water(column) + 5)
 }
 
 fn Strip.quad(self, shot: Shot) -> Quad {
@@ -76,7 +78,8 @@ fn underground(at: Vec2, depth: F32) -> Rgb {
   strata = noise(vec2(at.x * 0.012, depth * 0.16 + noise(at * 0.05) * 1.5))
   grit = noise(at * 0.9) * 0.3 + noise(at * 0.3) * 0.2
   soil = subsoil.mix(deep_earth, smoothstep(14, 85, depth)) * (0.5 + strata * 0.55 + grit)
-  with_stones(soil, at, depth) * mix(0.4, 1, smoothstep(14, 19, depth))
+  wall = moss.mix(rut_wall, smoothstep(0, 3, depth + grit * 6 - 2)) * (0.75 + grit) * mix(1, 0.35, smoothstep(3, 14, depth))
+  wall.mix(with_stones(soil, at, depth), smoothstep(19, 24, depth))
 }
 
 // Some cells of a coarse grid hold a buried stone.
@@ -88,5 +91,5 @@ fn with_stones(soil: Rgb, at: Vec2, depth: F32) -> Rgb {
   edge = offset.length() + (noise(at * 0.35) - 0.5) * 0.4
   lit = stone.mix(soil, 0.3 + smoothstep(20, 80, depth) * 0.6)
     * (0.85 + offset.y * 0.3 + offset.x * 0.12)
-  soil.mix(lit, smoothstep(1, 0.88, edge) * shading.step(luck, 0.3) * smoothstep(20, 24, depth))
+  soil.mix(lit, smoothstep(1, 0.88, edge) * shading.step(luck, 0.3) * smoothstep(25, 29, depth))
 }

@@ -1,4 +1,4 @@
-// The bike's frame, fork, saddle and chain.
+// The bike's frame, fork, saddle and chain. Places are measured from the rear hub.
 import shading { Vec2, direction, srgb, vec2 }
 import ../bike { wheelbase }
 import ../fender

@@ -8,6 +8,7 @@ import ../world { World }
 
 const shallows = srgb(0x86c3c8)
 const depths = srgb(0x2c6470)
+const spray = srgb(0x6cc0e0)
 const glint = srgb(0xfff8e4)
 
 // The water in one column, with the height of its surface at each side.
@@ -21,8 +22,7 @@ pub fn draw_water(edit pass: RenderPass, world: World, shot: Shot) {
   for column in shot.first_column()..=shot.last_column() {
     if world.grains.pile(:puddles, column).is_empty() { continue }
     bed = F32(trail.ground_height(world.grains, column))
-    (left, right) =
-      (level_between(world, column, column - 1), level_between(world, column, column + 1))
+    (left, right) = (level_before(world, column), level_before(world, column + 1))
     slices.push(Slice { x: F32(column), bed, left, right })
   }
 
@@ -36,14 +36,20 @@ pub fn draw_water(edit pass: RenderPass, world: World, shot: Shot) {
   )
 }
 
-fn level_between(world: World, column: Int, beside: Int) -> F32 {
-  level = world.water.level(world.grains, column)
-  if world.grains.pile(:puddles, beside).is_empty() { return level }
-  (level + world.water.level(world.grains, beside)) / 2
+// Whole grains make the surface jagged, so it's averaged over the wet columns nearby.
+fn level_before(world: World, column: Int) -> F32 {
+  var sum: F32 = 0, wet: F32 = 0
+  for near in column - 3..column + 3 {
+    if world.grains.pile(:puddles, near).is_empty() { continue }
+    sum += world.water.level(world.grains, near)
+    wet += 1
+  }
+
+  sum / wet
 }
 
 fn Slice.quad(self) -> Quad {
-  top = max(@left, @right) + 1
+  top = max(max(@left, @right), @bed) + 1
   Quad.rectangle(vec2(@x + 0.5, (top + @bed) / 2), vec2(1, top - @bed), 0)
 }
 
@@ -52,7 +58,7 @@ fn water_color(at: Vec2, level: F32, shot: Shot) -> Rgba {
   shimmer = noise(vec2(at.x * 0.09 + shot.time * 0.6, at.y * 0.7 - shot.time))
   body = shallows.mix(depths, smoothstep(0, 13, depth)) * (0.85 + shimmer * 0.3)
   skin = exp(depth * -1.5)
-  body.mix(glint, skin * 0.8).with_alpha(shot.coverage(at.y - level) * (0.72 + skin * 0.25))
+  body.mix(glint, skin * 0.8).with_alpha(shot.coverage(at.y - level) * (0.78 + skin * 0.2))
 }
 
 pub fn draw_spray(edit pass: RenderPass, world: World) {
@@ -60,7 +66,7 @@ pub fn draw_spray(edit pass: RenderPass, world: World) {
   for flying in world.grains.air {
     if flying.grain.soil != :water { continue }
     head = flying.flight.position()
-    tail = head - (flying.flight.velocity - world.bike.rear.velocity) * 0.016
+    tail = head - (flying.flight.velocity - world.bike.rear.velocity) * 0.02
     drops.push(Drop { tail, head, radius: 0.55 + F32(flying.grain.mark) / 255 * 0.5 })
   }
 
@@ -70,8 +76,8 @@ pub fn draw_spray(edit pass: RenderPass, world: World) {
     drop => Quad.stroke(drop.tail, drop.head, drop.radius),
     (pixel, _) => {
       from_middle = (pixel.uv * 2 - vec2(1, 1)).length()
-      glint.mix(depths.mix(shallows, 0.3), smoothstep(0.2, 0.85, from_middle))
-        .with_alpha(smoothstep(1, 0.7, from_middle))
+      color = glint.mix(spray, smoothstep(0, 0.55, from_middle))
+      color.with_alpha(smoothstep(1, 0.6, from_middle) * (0.35 + pixel.uv.x * 0.65))
     },
   )
 }

@@ -1,7 +1,7 @@
 // Draws the world, from the back to the front.
 import browser
-import graphics { Frame }
-import shading { vec2 }
+import graphics { Frame, RenderPass }
+import shading { smoothstep, vec2 }
 import ../camera { Camera, Shot }
 import ../world { World }
 import ./earth
@@ -10,6 +10,7 @@ import ./forest
 import ./frame
 import ./mudguard
 import ./puddles
+import ./signpost
 import ./sketch { Sketch }
 import ./specks { Specks }
 import ./wheels
@@ -23,6 +24,7 @@ pub fn draw(world: World, camera: Camera, canvas: HTMLCanvasElement) {
   picture.render_to_screen(forest.mist, (edit pass) => {
     pass.camera = shot.camera()
     pass.fill(pixel => forest.color_at(pixel.position_2d(), shot))
+    signpost.sketch(shot).draw(edit pass, shot)
     earth.draw(edit pass, shot)
     behind_wheels(world).draw(edit pass, shot)
     wheels.draw(edit pass, world.bike, shot)
@@ -31,7 +33,17 @@ pub fn draw(world: World, camera: Camera, canvas: HTMLCanvasElement) {
     specks.draw(edit pass, mud, shot)
     before_wheels(world, shot).draw(edit pass, shot)
     puddles.draw_spray(edit pass, world)
+    fade_in(edit pass, world)
   })
+}
+
+// A run that begins at rest comes out of the mist, which hides the jump back to the trailhead.
+fn fade_in(edit pass: RenderPass, world: World) {
+  has_walked_back = world.records.first() is some(last) and last.ending != :finished
+  thickness = smoothstep(0.7, 0, world.run.seconds)
+  if has_walked_back and thickness > 0 {
+    pass.fill_with_alpha(:alpha, _ => forest.mist.with_alpha(thickness))
+  }
 }
 
 fn specks_in(world: World, shot: Shot) -> Specks {
@@ -45,13 +57,13 @@ fn specks_in(world: World, shot: Shot) -> Specks {
 }
 
 fn behind_wheels(world: World) -> Sketch {
-  var sketch = Sketch(world.bike)
+  var sketch = Sketch(world.bike.rear.hub, world.bike.heading())
   figure.sketch_far_side(edit sketch, world.rider)
   sketch
 }
 
 fn before_wheels(world: World, shot: Shot) -> Sketch {
-  var sketch = Sketch(world.bike)
+  var sketch = Sketch(world.bike.rear.hub, world.bike.heading())
   frame.sketch(edit sketch)
   figure.sketch_near_side(edit sketch, world.rider, shot.time)
   sketch

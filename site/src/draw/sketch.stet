@@ -1,18 +1,15 @@
-// The bike and its rider are sketched from strokes, which taper and have round ends.
+// The bike, its rider and the flag are sketched from strokes, which taper and have round ends.
 import gpu
 import graphics { RenderPass }
 import shading { Quad, Rgb, Rgba, Vec2, mix, saturate, smoothstep, vec2 }
-import ../bike { Bike }
 import ../camera { Shot }
 
 data Stroke { from: Vec2, to: Vec2, from_radius: F32, to_radius: F32, color: Rgb }
 
-// Places are measured from the rear hub, with x toward the front one.
+// Places are measured from `origin`, with x along `heading`.
 pub type Sketch { origin: Vec2, heading: Vec2, strokes: List<Stroke> = [] }
 
-pub fn Sketch.new(bike: Bike) -> Sketch {
-  Sketch { origin: bike.rear.hub, heading: bike.heading() }
-}
+pub fn Sketch.new(origin: Vec2, heading: Vec2) -> Sketch { Sketch { origin, heading } }
 
 pub fn Sketch.taper(edit self, from: Vec2, to: Vec2, from_radius: F32, to_radius: F32, color: Rgb) {
   (start, end) = (@origin + from.rotate(@heading), @origin + to.rotate(@heading))

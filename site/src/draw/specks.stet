@@ -11,40 +11,52 @@ import ../surface { sector_count }
 import ../trail
 import ../wheel { Wheel }
 
-pub table Pigment | dry: Rgb       | wet: Rgb {
-  loam            | srgb(0x8d6b45) | srgb(0x46301f)
-  clay            | srgb(0xc9804e) | srgb(0x74301a)
-  gravel          | srgb(0xb4b0a6) | srgb(0x666b70)
-  water           | srgb(0xcfe9ee) | srgb(0xcfe9ee)
+table dry_color(soil: Soil) -> Rgb {
+  :loam   => srgb(0x8d6b45)
+  :clay   => srgb(0xc9804e)
+  :gravel => srgb(0xb4b0a6)
+  :water  => srgb(0xcfe9ee)
 }
 
-table pigment_of(soil: Soil) -> Pigment {
-  :loam   => :loam
-  :clay   => :clay
-  :gravel => :gravel
-  :water  => :water
+table wet_color(soil: Soil) -> Rgb {
+  :loam   => srgb(0x46301f)
+  :clay   => srgb(0x74301a)
+  :gravel => srgb(0x666b70)
+  :water  => srgb(0xcfe9ee)
 }
 
+const sandstone = srgb(0xb08d62)
 const toward_sun = vec3(0.48, 0.68, 0.55)
 
-// A grain as it's drawn. `luck` is its mark, as a number from 0 to 1.
-data Speck { at: Vec2, color: Rgb, luck: F32 }
+// A grain as it's drawn.
+data Speck { at: Vec2, color: Rgb, radius: F32 }
 
-// The grains that are in the shot.
-pub type Specks { mud: List<Speck> = [], pebbles: List<Speck> = [] }
+// The grains that are in the shot. `stones` is the coarsest of the gravel, which is drawn over the
+// rest.
+pub type Specks { mud: List<Speck> = [], pebbles: List<Speck> = [], stones: List<Speck> = [] }
 
 pub fn Specks.new() -> Specks { Specks {} }
 
 pub fn color_of(grain: Grain) -> Rgb {
-  pigment = pigment_of(grain.soil)
-  pigment.dry.mix(pigment.wet, F32(grain.dampness) / 9) * (0.78 + F32(grain.mark) / 255 * 0.44)
+  luck = luck_of(grain)
+  color = dry_color(grain.soil).mix(wet_color(grain.soil), F32(grain.dampness) / 9)
+  if grain.soil != :gravel { return color * (0.78 + luck * 0.44) }
+  color.mix(sandstone, fract(luck * 53).powi(4)) * (0.35 + luck * 0.95)
 }
 
-pub fn Specks.add(edit self, grain: Grain, at: Vec2, light: F32 = 1) {
-  luck = F32(grain.mark) / 255
-  jitter = vec2(fract(luck * 37) - 0.5, fract(luck * 91) - 0.5) * 0.45
-  speck = Speck { at: at + jitter, color: color_of(grain) * light, luck }
-  if grain.soil == :gravel { @pebbles.push(speck) } else { @mud.push(speck) }
+fn luck_of(grain: Grain) -> F32 { F32(grain.mark) / 255 }
+
+fn Specks.add(edit self, grain: Grain, at: Vec2, light: F32 = 1) {
+  luck = luck_of(grain)
+  jitter = vec2(fract(luck * 37) - 0.5, fract(luck * 91) - 0.5)
+  (color, bulk) = (color_of(grain) * light, fract(luck * 13))
+  if grain.soil != :gravel {
+    @mud.push(Speck { at: at + jitter * 0.45, color, radius: 1.25 + bulk * 0.35 })
+  } else if bulk < 0.88 {
+    @pebbles.push(Speck { at: at + jitter * 0.7, color, radius: 0.75 + bulk * 0.3 })
+  } else {
+    @stones.push(Speck { at: at + jitter * 0.7, color, radius: 1.2 + fract(luck * 71) * 0.6 })
+  }
 }
 
 // Grains get darker with depth, so that the surface and the prints in it stand out.
@@ -86,7 +98,7 @@ pub fn Specks.blend_mud(self, edit frame: Frame, shot: Shot) -> Texture {
     pass.draw_quads(
       gpu.Buffer.of(@mud),
       :sum,
-      speck => Quad.square(speck.at, 1.25 + fract(speck.luck * 13) * 0.35),
+      speck => Quad.square(speck.at, speck.radius),
       (pixel, speck) => speck.color.opaque()
         * saturate(1 - from_middle(pixel).length_squared()).powi(2),
     )
@@ -96,9 +108,9 @@ pub fn Specks.blend_mud(self, edit frame: Frame, shot: Shot) -> Texture {
 pub fn Specks.draw(self, edit pass: RenderPass, mud: Texture, shot: Shot) {
   pass.fill_with_alpha(:alpha, pixel => lit_mud(mud, pixel.uv, shot))
   pass.draw_quads(
-    gpu.Buffer.of(@pebbles),
+    gpu.Buffer.of(@pebbles + @stones),
     :alpha,
-    speck => Quad.square(speck.at, 0.72 + fract(speck.luck * 13).powi(5) * 0.85),
+    speck => Quad.square(speck.at, speck.radius),
     (pixel, speck) => lit_pebble(speck, from_middle(pixel)),
   )
 }
