@@ -39,11 +39,19 @@ pub fn Clod.size(self, grains: Grains) -> Int {
 pub fn Clod.stickiness(self, grains: Grains, tooth: Tooth) -> Int {
   claim result >= 0
 
+  // A clod is never easier to pull off than any one grain along its bottom.
+  claim every at in @first..@end { result >= @bottom_stickiness(grains, at) }
+
   var total = 0
   for at in @first..@end {
+    invariant total >= 0 and every done in @first..at { total >= @bottom_stickiness(grains, done) }
+
+    spec before = total
     pile = grains.pile(@surface, at)
     (left, right) = (@wall_height(grains, tooth, at - 1), @wall_height(grains, tooth, at + 1))
     for layer in @base..pile.size {
+      invariant total >= before and (layer <= @base or total >= pile[@base].stickiness())
+
       level = tooth.height_at(at) + layer
       faces = Int(layer == @base) + Int(level < left) + Int(level < right)
       total += faces * pile[layer].stickiness()
@@ -51,6 +59,11 @@ pub fn Clod.stickiness(self, grains: Grains, tooth: Tooth) -> Int {
   }
 
   total
+}
+
+spec fn Clod.bottom_stickiness(self, grains: Grains, at: Int) -> Int {
+  pile = grains.pile(@surface, at)
+  if @base < pile.size { pile[@base].stickiness() } else { 0 }
 }
 
 // How high the rubber and mud would stand at a sector once this clod had gone.

@@ -151,3 +151,43 @@ test "after ten hard laps, the trail is still much as it was laid" {
   expect columns.count(it => trail.top_grain(grains, it).soil == trail.stretch_at(it).soil) > 2700
   expect columns.sum(it => grains.pile(:puddles, it).size) * 10 > columns.sum(trail.laid_water) * 8
 }
+
+type Ninths = Int where 0 <= it <= 9
+type Move = pedal(Ninths) | fit(Tooth) | restart
+
+test "whatever she carves and however she rides, the bike stays upright on the trail" (
+  moves: [Move; 5],
+) {
+  set_time_limit(4m)
+  var world = World(1, blocks)
+  for move in moves {
+    match move {
+      :pedal(ninths) => ride(edit world, F32(ninths) / 9, 1)
+      :fit(tooth) => world.fit(tooth)
+      :restart => world.end_run(:abandoned)
+    }
+
+    expect_upright(world)
+  }
+}
+
+fn expect_upright(world: World) {
+  expect world.bike.heading().x > 0.5
+  for wheel in [world.bike.rear, world.bike.front] {
+    expect 30 < wheel.hub.y - F32(trail.bedrock(trail.column_at(wheel.hub.x))) < 250
+  }
+}
+
+test "she stays upright through whole laps on random teeth, which change as she rides" {
+  set_time_limit(4m)
+  var world = World(2, blocks), rng = random.new(3)
+  for _ in 0..200 {
+    var carved = copy slick
+    for edit height in carved.heights { height = rng.below(8) }
+    world.fit(carved)
+    ride(edit world, F32(rng.float()).sqrt(), 1)
+    expect_upright(world)
+  }
+
+  expect world.run.number > 4
+}

@@ -78,7 +78,8 @@ fn underground(at: Vec2, depth: F32) -> Rgb {
   strata = noise(vec2(at.x * 0.012, depth * 0.16 + noise(at * 0.05) * 1.5))
   grit = noise(at * 0.9) * 0.3 + noise(at * 0.3) * 0.2
   soil = subsoil.mix(deep_earth, smoothstep(14, 85, depth)) * (0.5 + strata * 0.55 + grit)
-  wall = moss.mix(rut_wall, smoothstep(0, 3, depth + grit * 6 - 2)) * (0.75 + grit) * mix(1, 0.35, smoothstep(3, 14, depth))
+  wall = moss.mix(rut_wall, smoothstep(0, 3, depth + grit * 6 - 2)) * (0.75 + grit)
+    * mix(1, 0.35, smoothstep(3, 14, depth))
   wall.mix(with_stones(soil, at, depth), smoothstep(19, 24, depth))
 }
 
