@@ -11,21 +11,23 @@ import ../surface { sector_count }
 import ../trail
 import ../wheel { Wheel }
 
-table dry_color(soil: Soil) -> Rgb {
-  :loam   => srgb(0x8d6b45)
-  :clay   => srgb(0xc9804e)
-  :gravel => srgb(0xb4b0a6)
-  :water  => srgb(0xcfe9ee)
-}
+data Pigment { dry: Rgb, wet: Rgb }
 
-table wet_color(soil: Soil) -> Rgb {
-  :loam   => srgb(0x46301f)
-  :clay   => srgb(0x74301a)
-  :gravel => srgb(0x666b70)
-  :water  => srgb(0xcfe9ee)
+// These are constants because converting a color for each grain would take a third of the frame.
+const loam = Pigment { dry: srgb(0x8d6b45), wet: srgb(0x46301f) }
+const clay = Pigment { dry: srgb(0xc9804e), wet: srgb(0x74301a) }
+const gravel = Pigment { dry: srgb(0xb4b0a6), wet: srgb(0x666b70) }
+const water = Pigment { dry: srgb(0xcfe9ee), wet: srgb(0xcfe9ee) }
+
+table pigment_of(soil: Soil) -> Pigment {
+  :loam   => loam
+  :clay   => clay
+  :gravel => gravel
+  :water  => water
 }
 
 const sandstone = srgb(0xb08d62)
+const sunlight = srgb(0xfff0d8)
 const toward_sun = vec3(0.48, 0.68, 0.55)
 
 // A grain as it's drawn.
@@ -38,8 +40,8 @@ pub type Specks { mud: List<Speck> = [], pebbles: List<Speck> = [], stones: List
 pub fn Specks.new() -> Specks { Specks {} }
 
 pub fn color_of(grain: Grain) -> Rgb {
-  luck = luck_of(grain)
-  color = dry_color(grain.soil).mix(wet_color(grain.soil), F32(grain.dampness) / 9)
+  (luck, pigment) = (luck_of(grain), pigment_of(grain.soil))
+  color = pigment.dry.mix(pigment.wet, F32(grain.dampness) / 9)
   if grain.soil != :gravel { return color * (0.78 + luck * 0.44) }
   color.mix(sandstone, fract(luck * 53).powi(4)) * (0.35 + luck * 0.95)
 }
@@ -142,5 +144,5 @@ fn lit_pebble(speck: Speck, at: Vec2) -> Rgba {
 
 fn lit(color: Rgb, normal: Vec3, gloss: F32) -> Rgb {
   facing = saturate(normal.dot(toward_sun))
-  color * (0.4 + facing * 1.05) + srgb(0xfff0d8) * (facing.powi(24) * gloss)
+  color * (0.4 + facing * 1.05) + sunlight * (facing.powi(24) * gloss)
 }
