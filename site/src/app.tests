@@ -92,7 +92,7 @@ fn is_blue(it: TestColor) -> Bool { it.b > it.r + 90 }
 
 fn is_white(it: TestColor) -> Bool { it.r > 215 and it.g > 215 and it.b > 200 }
 
-fn is_gray(it: TestColor) -> Bool { it.r > 65 and (it.r - it.b).abs() < 28 and (it.g - it.r) < 4 }
+fn is_gray(it: TestColor) -> Bool { it.b > 75 and (it.r - it.b).abs() < 28 and (it.g - it.r) < 4 }
 
 fn is_water(it: TestColor) -> Bool { it.b > it.r + 25 and it.b >= it.g }
 
@@ -105,6 +105,10 @@ test "the first screen has a rider on a clean bike, on a trail in a forest" {
   expect sky.b > sky.r + 10
   expect is_clay(page.color_in_ground(260, 4)) and not is_clay(page.color_in_ground(20, 4))
   expect page.color_in_ground(260, 35).r < 90
+
+  // The flag's pole is brown, and the forest behind it is green.
+  pole = page.color_at(vec2(270, 110))
+  expect pole.r < 150 and pole.r > pole.b + 30
 
   expect is_yellow(page.color_on_bike(52, 91))
   expect is_blue(page.color_on_bike(80, 18))
@@ -129,6 +133,10 @@ test "a gentle ride into the clay packs both tires, and leaves a print" {
       List.filled_by(wheel.surface.size, k => k).filter(k => grains.pile(wheel.surface, k).size > 1)
     expect page.share_showing(packed.map(sector => wheel.place_of(sector, 1)), is_clay) > 0.7
   }
+
+  // The knobs have turned with the wheel, and so has the mud between them.
+  knobs = List.filled_by(20, k => bike.front.hub + bike.front.outward(k * 14 + 6) * 44)
+  expect page.share_showing(knobs, is_black) > 0.8
 
   // Just below the old surface, there's clay in the ridges and none in the dents.
   columns = List.filled_by(120, k => trail.column_at(bike.rear.hub.x) - 60 - k)
@@ -165,8 +173,8 @@ test "a sprint throws clay in the air and on the fender, and then sprays through
   page.run(33)
   page.look()
   expect page.share_showing(page.flying(:water), is_water) > 0.6
-  gravel = List.filled_by(8, k => just_below_surface(1490 + k * 5) - vec2(0, 1))
-  expect page.share_showing(gravel, is_gray) > 0.6
+  gravel = List.filled_by(8, k => just_below_surface(1520 + k * 5) - vec2(0, 3))
+  expect page.share_showing(gravel, is_gray) > 0.8
 }
 
 test "the close-up enlarges the wheel, and the picture comes back after the GPU is lost" {

@@ -130,6 +130,20 @@ test "a lap ends with a record of the fender, and she rides on with a clean one"
   expect world.share_ridden() < 0.01 and world.bike.speed() > 200
 }
 
+test "grains that are in the air at the end of a lap stay with the bike" {
+  var world = World(1, blocks)
+  _ = ride_to_end(edit world, 0.8)
+  expect world.grains.air.size > 200
+  expect world.grains.air.all(it => (it.flight.position().x - trailhead).abs() < 600)
+}
+
+test "a scoop grips with its square edge, and is no good back to front" {
+  scoop = Tooth { heights: [0, 0, 0, 1, 2, 3, 4, 5, 6, 7, 7, 0, 0, 0] }
+  backward = Tooth { heights: [0, 0, 0, 7, 7, 6, 5, 4, 3, 2, 1, 0, 0, 0] }
+  expect mean(seed => ridden(scoop, 0.6, 4, seed).bike.speed())
+    > mean(seed => ridden(backward, 0.6, 4, seed).bike.speed()) + 25
+}
+
 test "a slick bogs down on the clay climb, and she starts again from the trailhead" {
   var world = World(1, slick)
   record = ride_to_end(edit world, 0.5)
