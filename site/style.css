@@ -78,6 +78,7 @@ header .segmented button { flex: 1; padding-inline: 0; }
   aside.panel { width: 160px; padding: 8px; }
   aside .row { flex-wrap: wrap; }
   .rack { left: var(--edge); bottom: 60px; }
+  .toasts { --toasts-inset: auto auto 148px var(--edge); }
   .throttle { height: 52px; flex-direction: column; align-items: start; justify-content: center; }
 }
 

@@ -14,8 +14,15 @@ pub fn Camera.new(bike: Bike) -> Camera { Camera { height: bike.rear.hub.y } }
 
 pub fn Camera.follow(edit self, bike: Bike, is_close: Bool, seconds: F32) {
   @closeness = shading.saturate(@closeness + (if is_close { seconds } else { -seconds }) * 1.6)
-  @height = mix(@height, bike.rear.hub.y, seconds * mix(4, 9, @closeness))
+  @height =
+    mix(@height, mix(low_point(bike), bike.rear.hub.y, @closeness), seconds * mix(5, 9, @closeness))
   @speed = mix(@speed, bike.speed(), seconds * 1.2)
+}
+
+// On a drop, the camera watches where the front wheel is going, so that the landing is in view.
+fn low_point(bike: Bike) -> F32 {
+  landing = bike.front.hub.y + min(bike.front.velocity.y, 0) * 0.2
+  mix(bike.rear.hub.y, min(bike.rear.hub.y, landing), 0.8)
 }
 
 // It pulls back as she speeds up, and looks behind her, where the prints and the arcs are.
