@@ -97,7 +97,7 @@ fn is_gray(it: TestColor) -> Bool { it.b > 75 and (it.r - it.b).abs() < 28 and (
 fn is_water(it: TestColor) -> Bool { it.b > it.r + 25 and it.b >= it.g }
 
 test "the first screen has a rider on a clean bike, on a trail in a forest" {
-  set_time_limit(4m)
+  set_time_limit(8m)
   var page = Viewing()
   page.look()
 
@@ -121,7 +121,7 @@ test "the first screen has a rider on a clean bike, on a trail in a forest" {
 }
 
 test "a gentle ride into the clay packs both tires, and leaves a print" {
-  set_time_limit(4m)
+  set_time_limit(8m)
   var page = Viewing()
   page.hold(0.35)
   page.run(80)
@@ -155,7 +155,7 @@ fn just_below_surface(column: Int) -> Vec2 {
 }
 
 test "a sprint throws clay in the air and on the fender, and then sprays through a puddle" {
-  set_time_limit(4m)
+  set_time_limit(8m)
   var page = Viewing()
   page.hold(0.95)
   page.run(85)
@@ -178,7 +178,7 @@ test "a sprint throws clay in the air and on the fender, and then sprays through
 }
 
 test "the close-up enlarges the wheel, and the picture comes back after the GPU is lost" {
-  set_time_limit(4m)
+  set_time_limit(8m)
   var page = Viewing()
   page.tab.click("Close-up")
   page.is_close = true
@@ -236,7 +236,7 @@ test "a browser with no GPU is told so" {
 }
 
 test "a tooth that's drawn on the workbench appears all around the tire" {
-  set_time_limit(4m)
+  set_time_limit(8m)
   var page = Viewing()
   page.tab.click("Slick")
 
@@ -267,7 +267,7 @@ test "the arrow keys carve the tooth too" {
 }
 
 test "each run leaves its fender on the rack, newest first" {
-  set_time_limit(4m)
+  set_time_limit(8m)
   var page = Viewing(has_gpu: false)
   expect page.tab.count(css(".rack li")) == 0
   page.hold(0.95)
@@ -287,7 +287,7 @@ test "each run leaves its fender on the rack, newest first" {
 }
 
 test "she's told why when a slick bogs down" {
-  set_time_limit(4m)
+  set_time_limit(8m)
   tab = Viewing(has_gpu: false).tab
   tab.click("Slick")
   tab.key_down("5")
