@@ -31,17 +31,37 @@ pub fn Patch.under(wheel: Wheel, grains: Grains) -> Patch {
     outward = vec2(across, -(radius * radius - across * across).sqrt()) / radius
     sector = wheel.sector_toward(outward)
     outline = wheel.outline(grains, sector)
-    bottom = wheel.hub.y + outward.y * (casing_radius + F32(outline))
-    Station {
-      column,
-      sector,
-      outline,
-      outward,
-      depth: F32(trail.ground_height(grains, column)) - bottom,
-    }
+    Station { column, sector, outline, outward, depth: depth_in(wheel, grains, column, outline) }
   })
 
   Patch { stations }
+}
+
+// How far the tire is sunk into a column. Away from the hub, a column slants across several
+// sectors, so the `outline` of one of them is only where the search for rubber or mud begins.
+fn depth_in(wheel: Wheel, grains: Grains, column: Int, outline: Int) -> F32 {
+  for level in reverse 1..=outline {
+    depth = circle_depth(wheel, grains, column, level)
+    if depth <= 0 or is_solid(wheel, grains, column, level) { return depth }
+  }
+
+  circle_depth(wheel, grains, column, 0)
+}
+
+// Where the middle of a column meets the circle that's `level` grains outside the casing. It's
+// measured from the hub.
+fn crossing(wheel: Wheel, column: Int, level: Int) -> Vec2 {
+  (across, radius) = (F32(column) + 0.5 - wheel.hub.x, casing_radius + F32(level))
+  vec2(across, -(radius * radius - across * across).sqrt())
+}
+
+fn circle_depth(wheel: Wheel, grains: Grains, column: Int, level: Int) -> F32 {
+  F32(trail.ground_height(grains, column)) - (wheel.hub.y + crossing(wheel, column, level).y)
+}
+
+// Whether the rubber or the mud on it reaches out to that crossing.
+fn is_solid(wheel: Wheel, grains: Grains, column: Int, level: Int) -> Bool {
+  wheel.outline(grains, wheel.sector_toward(crossing(wheel, column, level))) >= level
 }
 
 // `support` is the sum of the contacts' loads, each of which points at the hub.
