@@ -166,7 +166,7 @@ test "a sprint throws clay in the air and on the fender, and then sprays through
   expect page.share_showing(splats.map(it => bike.rear.hub + it.at.rotate(bike.heading())), is_clay)
     > 0.7
   expect page.share_showing(page.flying(:clay), is_clay) > 0.7
-  puddle = [1060, 1080, 1100, 1120].map(column => vec2(F32(column), -3))
+  puddle = List.filled_by(8, k => vec2(F32(1050 + k * 10), -3))
   expect page.share_showing(puddle, is_water) == 1
 
   page.tab.set_gpu_drawing(false)

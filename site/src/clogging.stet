@@ -77,11 +77,13 @@ fn outward_pull(wheel: Wheel, clod: Clod) -> F32 {
   wheel.spin * wheel.spin * arm.length() + vec2(0, -gravity).dot(arm.normalize_or_zero())
 }
 
-// Water drags at the face of a clod that's under it.
+// Water drags at the face of a clod that's in it.
 fn wash(wheel: Wheel, grains: Grains, clod: Clod) -> F32 {
   middle = middle_of(wheel, clod)
-  is_under = middle.y < F32(trail.water_height(grains, trail.column_at(middle.x)))
-  if is_under {
+  column = trail.column_at(middle.x)
+  if F32(trail.ground_height(grains, column))
+      <= middle.y
+      < F32(trail.water_height(grains, column)) {
     wheel.rim_speed().abs() * wash_per_speed * F32(clod.end - clod.first)
   } else {
     0

@@ -1,0 +1,150 @@
+// Each force on a clod is set just below its stickiness and just above it, by figures that were
+// worked out by hand. Gravity is 300. The whole clod is taken to be one grain above its base, which
+// on a slick is 42.5 from the hub.
+import ./grain { Grain }
+import ./grains { clay }
+import ./patch { shaped_ground, wheel_on }
+import ./surface { column_count }
+import ./tooth { Tooth, blocks, slick }
+
+// Dry ground adds nothing to the tire.
+pub const dry_clay = Grain { soil: :clay, dampness: 0 }
+
+// The ground is level, with this depth of water on it. The rear tire has these piles, from sector
+// `first` on.
+pub fn muddied(ground: Grain, first: Int, piles: [List<Grain>], water: Int = 0) -> Grains {
+  level = shaped_ground(ground, _ => 0)
+  var columns: List<List<Grain>> = List.filled_by(column_count, at => level.pile(:ground, at))
+  for k, pile in piles { columns[1000 + k].extend(pile.reversed()) }
+
+  drop = Grain { soil: :water, dampness: 10 }
+  puddles = List.filled_by(column_count, at => List.filled(if at < 400 { water } else { 0 }, drop))
+  var grains = Grains(columns, puddles)
+  for k, pile in piles {
+    for _ in pile { grains.shift(:ground, 1000 + k, :rear_tire, first + k) }
+  }
+
+  grains
+}
+
+// How many grains are still on the tire, once every sector has been tried many times.
+fn left_after_shedding(wheel: Wheel, take grains: Grains) -> Int {
+  var rng = random.new(1)
+  for _ in 0..1000 { shed(wheel, edit grains, edit rng) }
+  grains.tally().tires
+}
+
+// Sector 20 is at the bottom, at the front, at the top or at the back.
+const bottom = 20
+const front = 90
+const top = 160
+const back = 230
+
+fn spun(facing_down: Int, spin: F32, tooth: Tooth = slick, height: F32 = 100) -> Wheel {
+  Wheel { ..wheel_on(facing_down, tooth, height), spin }
+}
+
+test "at the side of the wheel, spin alone throws a clod" {
+  // One grain of clay holds 2,500, and 42.5 × 7.670² is the same.
+  grains = muddied(dry_clay, 20, [[clay]])
+  for side in [front, back] {
+    expect left_after_shedding(spun(side, 7.66), grains) == 1
+    expect left_after_shedding(spun(side, 7.68), grains) == 0
+  }
+
+  expect left_after_shedding(spun(front, -7.66), grains) == 1
+  expect left_after_shedding(spun(front, -7.68), grains) == 0
+}
+
+test "a clod's weight pulls it off at the bottom of the wheel, and holds it on at the top" {
+  grains = muddied(dry_clay, 20, [[clay]])
+
+  // 42.5 × 7.195² is 2,500 - 300.
+  expect left_after_shedding(spun(bottom, 7.19), grains) == 1
+  expect left_after_shedding(spun(bottom, 7.20), grains) == 0
+
+  // 42.5 × 8.117² is 2,500 + 300.
+  expect left_after_shedding(spun(top, 8.11), grains) == 1
+  expect left_after_shedding(spun(top, 8.12), grains) == 0
+}
+
+test "on a wheel at rest, a grain falls only if it weighs more than it sticks" {
+  // These hold 324 and 294.
+  (loam, gravel) = (Grain { soil: :loam, dampness: 1 }, Grain { soil: :gravel, dampness: 3 })
+  expect left_after_shedding(spun(bottom, 0), muddied(dry_clay, 20, [[loam]])) == 1
+  expect left_after_shedding(spun(bottom, 0), muddied(dry_clay, 20, [[gravel]])) == 0
+  expect left_after_shedding(spun(top, 0), muddied(dry_clay, 20, [[gravel]])) == 1
+}
+
+test "every grain of a clod pulls, and the walls of its groove help to hold it" {
+  // Twelve grains have three faces on the floor and eight on the walls, which hold 27,500. That's
+  // 12 × (42.5 × 6.846² + 300).
+  groove = Tooth { heights: [4, 4, 4, 4, 4, 0, 0, 0, 4, 4, 4, 4, 4, 4] }
+  grains = muddied(dry_clay, 19, List.filled(3, List.filled(4, clay)))
+  expect left_after_shedding(spun(bottom, 6.84, groove), grains) == 12
+  expect left_after_shedding(spun(bottom, 6.85, groove), grains) == 0
+}
+
+test "mud on the tip of a knob is further out, and goes sooner" {
+  // 48.5 × 6.735² is 2,500 - 300.
+  grains = muddied(dry_clay, 20, [[clay]])
+  expect left_after_shedding(spun(bottom, 6.73, blocks), grains) == 1
+  expect left_after_shedding(spun(bottom, 6.74, blocks), grains) == 0
+}
+
+test "water drags at each pile of a clod that's under it" {
+  // The drag is 60 for each unit of the rim's speed, so 60 × 41 × 0.881 + 42.5 × 0.881² + 300 is
+  // 2,500. The middle of the clod is 7.5 above the ground.
+  for width in [1, 3] {
+    piles: List<List<Grain>> = List.filled(width, [clay])
+    deep = muddied(dry_clay, 20 - width / 2, piles, water: 8)
+    expect left_after_shedding(spun(bottom, 0.88, height: 50), deep) == width
+    expect left_after_shedding(spun(bottom, 0.883, height: 50), deep) == 0
+    expect left_after_shedding(spun(bottom, -0.883, height: 50), deep) == 0
+
+    shallow = muddied(dry_clay, 20 - width / 2, piles, water: 7)
+    expect left_after_shedding(spun(bottom, 7.19, height: 50), shallow) == width
+  }
+}
+
+test "a clod isn't washed where there's no water, even if its middle is in a ridge" {
+  var grains = muddied(dry_clay, 18, List.filled(5, [clay]))
+  for k in 0..20 { grains.shift(:ground, 300 + k, :ground, 99 + k % 2) }
+  expect left_after_shedding(spun(bottom, 5, height: 50), grains) == 5
+}
+
+// How many grains are still on the tire, once it has been turned against the ground for a while.
+fn left_after_rubbing(wheel: Wheel, take grains: Grains) -> Int {
+  // A sector is narrower than a column, so the lowest one has to be over the middle of one.
+  centered = Wheel { ..wheel, hub: wheel.hub + vec2(0.5, 0) }
+  var rng = random.new(1)
+  for _ in 0..200 { press(centered, edit grains, 1.0 / 60.0, edit rng) }
+  grains.tally().tires
+}
+
+fn clay_coat(dampnesses: [Int]) -> List<List<Grain>> {
+  dampnesses.map(dampness => [Grain { soil: :clay, dampness }])
+}
+
+test "the ground rubs at each pile of a clod, as hard as that soil bears" {
+  wheel = spun(bottom, 5, height: 41.5)
+
+  // Clay rubs four piles with 8,000. They hold 2,500, 2,500 and 2,100, and then 900 or 864.
+  loam = Grain { soil: :loam, dampness: 4 }
+  expect left_after_rubbing(wheel, muddied(dry_clay, 20, clay_coat([5, 5, 3, 1]))) == 4
+  expect left_after_rubbing(wheel, muddied(dry_clay, 20, clay_coat([5, 5, 3]) + [[loam]])) == 0
+
+  // Loam rubs with 3,200, which is more than any one face holds.
+  expect left_after_rubbing(wheel, muddied(dry_clay, 20, [[clay]])) == 1
+  expect left_after_rubbing(wheel, muddied(Grain { soil: :loam, dampness: 0 }, 20, [[clay]])) == 0
+}
+
+test "the ground rubs only the mud that it touches, and that stands proud of the knobs" {
+  weak = Grain { soil: :clay, dampness: 1 }
+  expect left_after_rubbing(spun(bottom, 5, height: 42.1), muddied(dry_clay, 20, [[weak]])) == 1
+  expect left_after_rubbing(spun(bottom, 5, height: 41.9), muddied(dry_clay, 20, [[weak]])) == 0
+
+  // Sector 14 is in a groove that's six grains deep.
+  packed = muddied(dry_clay, 14, [List.filled(8, weak)])
+  expect left_after_rubbing(spun(14, 5, blocks, height: 45), packed) == 6
+}
