@@ -3,7 +3,7 @@ import shading { Vec2, vec2 }
 import ./flight { gravity }
 import ./grains { Grains }
 import ./grip
-import ./patch { Footing, Patch }
+import ./patch { Footing, Patch, is_off_the_ground }
 import ./surface { Surface }
 import ./tooth { Tooth }
 import ./trail
@@ -56,7 +56,13 @@ pub fn Bike.push(self, throttle: F32) -> F32 {
 
 // The step has to be short enough that a tire moves by about one grain.
 pub fn Bike.step(edit self, edit grains: Grains, throttle: F32, seconds: F32) {
+  // With neither tire touching, only gravity, drag and the frame move her, whatever the throttle.
+  claim if is_off_the_ground(old @rear, old grains) and is_off_the_ground(old @front, old grains) {
+    identical(grains, old grains) and has_only_flown(old self, self, grains, seconds)
+  }
+
   @rear.spin += @push(throttle) / rim_mass / @rear.radius() * seconds
+  proof patch.spin_makes_no_touch(old @rear, @rear.spin, grains)
 
   heading = @heading()
   roll(edit @rear, edit grains, heading, seconds)
@@ -70,6 +76,11 @@ pub fn Bike.step(edit self, edit grains: Grains, throttle: F32, seconds: F32) {
 }
 
 fn roll(edit wheel: Wheel, edit grains: Grains, heading: Vec2, seconds: F32) {
+  claim if is_off_the_ground(old wheel, old grains) {
+    identical(grains, old grains)
+      and identical(wheel, Wheel { ..old wheel, velocity: fallen(old wheel, grains, seconds) })
+  }
+
   var patch = Patch.under(wheel, grains)
   slip = wheel.rim_speed() - wheel.velocity.dot(heading)
   drag = wheel.velocity
@@ -82,6 +93,14 @@ fn roll(edit wheel: Wheel, edit grains: Grains, heading: Vec2, seconds: F32) {
 // This is the only place where a wheel's spin can turn into travel.
 fn stand(edit wheel: Wheel, footing: Footing, seconds: F32) {
   claim if footing.contacts.is_empty() { identical(wheel, old wheel) }
+
+  // The ground gives its support, and at right angles to that, no more than the contacts can hold.
+  spec supported = old wheel.velocity + footing.support * (seconds / old wheel.mass)
+  spec along = -footing.support.normalize_or_zero().perpendicular()
+  claim footing.contacts.is_empty() or any given: Int {
+    given.abs() <= footing.contacts.sum(contact => contact.hold())
+      and identical(wheel.velocity, supported + along * (F32(given) * seconds / wheel.mass))
+  }
 
   if footing.contacts.is_empty() { return }
   wheel.velocity += footing.support * (seconds / wheel.mass)
@@ -96,10 +115,33 @@ fn stand(edit wheel: Wheel, footing: Footing, seconds: F32) {
 
 // The frame pushes equally on both wheels, so it can't move the bike as a whole.
 fn Bike.hold_wheels_apart(edit self, seconds: F32) {
+  claim any shared: Vec2 {
+    identical(@rear.velocity, old @rear.velocity + shared / @rear.mass)
+      and identical(@front.velocity, old @front.velocity - shared / @front.mass)
+  }
+
   heading = @heading()
   stretch = (@front.hub - @rear.hub).length() - wheelbase
   parting = (@front.velocity - @rear.velocity).dot(heading) + stretch * 0.2 / seconds
   impulse = heading * (parting / (1 / @rear.mass + 1 / @front.mass))
   @rear.velocity += impulse / @rear.mass
   @front.velocity -= impulse / @front.mass
+}
+
+// A wheel's velocity once gravity and drag have acted on it. Its spin plays no part.
+spec fn fallen(wheel: Wheel, grains: Grains, seconds: F32) -> Vec2 {
+  resistance = air_drag + water.wading_depth(wheel, grains) * water_drag
+  drag = wheel.velocity * (wheel.velocity.length() * resistance)
+  wheel.velocity - (vec2(0, gravity) + drag) * seconds
+}
+
+// Each wheel has fallen, had one and the same impulse from the frame, and moved at its new speed.
+spec fn has_only_flown(before: Bike, after: Bike, grains: Grains, seconds: F32) -> Bool {
+  (rear, front) = (before.rear, before.front)
+  any impulse: Vec2 {
+    identical(after.rear.velocity, fallen(rear, grains, seconds) + impulse / rear.mass)
+      and identical(after.front.velocity, fallen(front, grains, seconds) - impulse / front.mass)
+  }
+    and identical(after.rear.hub, rear.hub + after.rear.velocity * seconds)
+    and identical(after.front.hub, front.hub + after.front.velocity * seconds)
 }

@@ -16,6 +16,26 @@ const damping: F32 = 0.022
 // The patch is looked for this many columns to each side of the hub.
 const half_width = 34
 
+// What it is to touch: on the line down the middle of this column, there's a point that's both in
+// the tire, counting its mud, and below the top of the ground.
+pub spec fn is_sunk_in(wheel: Wheel, grains: Grains, column: Int) -> Bool {
+  across = F32(column) + 0.5 - wheel.hub.x
+  any level: Int {
+    radius = casing_radius + F32(level)
+    point = vec2(across, -(radius * radius - across * across).sqrt())
+    0 <= level <= wheel.outline(grains, wheel.sector_toward(point))
+      and wheel.hub.y + point.y < F32(trail.ground_height(grains, column))
+  }
+}
+
+pub spec fn is_off_the_ground(wheel: Wheel, grains: Grains) -> Bool {
+  every column: Int { not is_sunk_in(wheel, grains, column) }
+}
+
+pub proof fn spin_makes_no_touch(wheel: Wheel, spin: F32, grains: Grains) {
+  claim is_off_the_ground(Wheel { ..wheel, spin }, grains) == is_off_the_ground(wheel, grains)
+}
+
 // The bottom of the tire over one column. `outline` is how far it stands out from the casing, and
 // `depth` is how far it's below the ground, which is negative where there's a gap.
 pub data Station { column: Int, sector: Int, outline: Int, outward: Vec2, depth: F32 }
@@ -24,6 +44,10 @@ pub data Station { column: Int, sector: Int, outline: Int, outward: Vec2, depth:
 pub type Patch { pub readonly stations: List<Station> }
 
 pub fn Patch.under(wheel: Wheel, grains: Grains) -> Patch {
+  claim every station in result.stations {
+    if station.depth > 0 { is_sunk_in(wheel, grains, station.column) }
+  }
+
   (first, radius) = (trail.column_at(wheel.hub.x) - half_width, wheel.radius())
   stations = List.filled_by(2 * half_width + 1, k => {
     column = first + k
@@ -40,6 +64,8 @@ pub fn Patch.under(wheel: Wheel, grains: Grains) -> Patch {
 // How far the tire is sunk into a column. Away from the hub, a column slants across several
 // sectors, so the `outline` of one of them is only where the search for rubber or mud begins.
 fn depth_in(wheel: Wheel, grains: Grains, column: Int, outline: Int) -> F32 {
+  claim if result > 0 { is_sunk_in(wheel, grains, column) }
+
   for level in reverse 1..=outline {
     depth = circle_depth(wheel, grains, column, level)
     if depth <= 0 or is_solid(wheel, grains, column, level) { return depth }
@@ -69,9 +95,13 @@ pub data Footing { contacts: List<Contact> = [], support: Vec2 = Vec2.zero() }
 
 // `slip` is positive if the tire is turning faster than it's traveling.
 pub fn Patch.footing(self, wheel: Wheel, grains: Grains, slip: F32) -> Footing {
+  // There's one contact for each column that the tire is sunk in, with the grain on top of it.
+  claim result.contacts.map(it => it.grain)
+    == @stations.filter(it => it.depth > 0).map(it => trail.top_grain(grains, it.column))
+
   var footing = Footing {}
   for k, station in @stations {
-    if station.depth <= 0 { continue }
+    if not (station.depth > 0) { continue }
     load = station.load(wheel, grains)
     footing.support -= station.outward * load
     footing.contacts.push(Contact {
@@ -107,8 +137,14 @@ fn Patch.bite(self, wheel: Wheel, at: Int, beside: Int) -> Size {
 // Moves each grain that's pressed too hard to the nearest gap. That's usually a groove, which is
 // how the tread leaves its print. A spinning tire drags grains backward instead, and digs.
 pub fn Patch.squeeze(edit self, edit grains: Grains, is_spinning: Bool) {
+  spec is_clear = every station in old @stations { not (station.depth > 0) }
+  claim if is_clear { identical(grains, old grains) }
+
   for k in 0..@stations.size {
-    if @stations[k].depth <= give or not grains.can_spare(:ground, @stations[k].column) { continue }
+    invariant if is_clear { identical(self, old self) and identical(grains, old grains) }
+
+    is_crushed = @stations[k].depth > give
+    if not is_crushed or not grains.can_spare(:ground, @stations[k].column) { continue }
     gap = @nearest_gap(k, is_spinning) else continue
     grains.shift(:ground, @stations[k].column, :ground, @stations[gap].column)
     @stations[k].depth -= 1
