@@ -26,7 +26,8 @@ const water_drag: F32 = 0.00016
 // A tire that slips faster than this is spinning.
 pub const spinning_slip: F32 = 25
 
-pub data Bike { rear: Wheel, front: Wheel }
+// Other modules can't write these fields, so none of them can give her a push.
+pub type Bike { pub readonly rear: Wheel, pub readonly front: Wheel }
 
 // A bike that's at rest just above the ground, with its rear wheel over x.
 pub fn Bike.new(grains: Grains, tooth: Tooth, x: F32) -> Bike {
@@ -39,6 +40,14 @@ pub fn Bike.new(grains: Grains, tooth: Tooth, x: F32) -> Bike {
 fn standing_wheel(grains: Grains, surface: Surface, tooth: Tooth, mass: F32, x: F32) -> Wheel {
   height = F32(trail.ground_height(grains, trail.column_at(x)) + tooth.tallest()) + casing_radius
   Wheel { surface, tooth, mass, hub: vec2(x, height) }
+}
+
+pub fn Bike.fit(edit self, tooth: Tooth) { (@rear.tooth, @front.tooth) = (tooth, tooth) }
+
+// The trail is a loop, so moving back by its length changes nothing but the numbers.
+pub fn Bike.go_back_a_lap(edit self) {
+  @rear.hub.x -= trail.length
+  @front.hub.x -= trail.length
 }
 
 // The direction from the rear hub to the front one.

@@ -34,6 +34,14 @@ test "a slick touches level ground only where its circle dips into it" {
   expect contacts_of(wheel_on(0, slick, 40), grains).size == 18
 }
 
+test "level ground pushes straight up, by as much as it's pressed in" {
+  // The slice that's sunk in has an area of 12, and clay bears 2,000.
+  (wheel, grains) = (wheel_on(0, slick, 40), shaped_ground(clay, _ => 0))
+  footing = Patch.under(wheel, grains).footing(wheel, grains, 0)
+  expect footing.support.x.abs() < 1 and 23_700 < footing.support.y < 24_100
+  expect 23_800 < footing.contacts.sum(it => it.load) < 24_200
+}
+
 test "a knob touches with its tip, and the groove beside it doesn't" {
   grains = shaped_ground(clay, _ => 0)
   expect contacts_of(wheel_on(6, blocks, 47.01), grains).is_empty()

@@ -50,7 +50,7 @@ pub fn World.share_ridden(self) -> F32 { (@distance() / trail.length).clamp(0, 1
 fn World.distance(self) -> F32 { @bike.rear.hub.x - trailhead }
 
 // The tread can be changed on the move. Any mud stays on top of the new rubber.
-pub fn World.fit(edit self, tooth: Tooth) { (@bike.rear.tooth, @bike.front.tooth) = (tooth, tooth) }
+pub fn World.fit(edit self, tooth: Tooth) { @bike.fit(tooth) }
 
 // The throttle runs from 0 to 1.
 pub fn World.step(edit self, throttle: F32) {
@@ -102,11 +102,10 @@ pub fn World.end_run(edit self, ending: Ending) {
   if ending == :finished { @ride_on() } else { @walk_back() }
 }
 
-// The trail is a loop, so moving back by its length changes nothing but the numbers.
+// The grains in the air go back a lap with her.
 fn World.ride_on(edit self) {
+  @bike.go_back_a_lap()
   lap = vec2(trail.length, 0)
-  @bike.rear.hub -= lap
-  @bike.front.hub -= lap
   for number in 0..@grains.air.size {
     flight = @grains.air[number].flight
     @grains.steer(number, Flight { ..flight, center: flight.center - lap })
