@@ -4,14 +4,31 @@ import gpu
 import graphics
 import icons { Icon }
 import widgets/toasts
+import ./clogging
 import ./draw/scene
+import ./fender
+import ./grains { Grains }
 import ./outing { Outing }
 import ./panels/gauges { GrainCount, Readings, Throttle }
 import ./panels/logbook { Progress, Rack }
 import ./panels/workbench { Workbench }
 import ./run { Record }
 import ./tooth
-import ./world { step_seconds }
+import ./world { World, step_seconds }
+
+// A clod is only ever pulled by these, and each of them claims what force it uses.
+claim never uses Grains.let_go except [
+  clogging.press,
+  clogging.shed,
+  fender.drip,
+  fender.knock_clean,
+]
+
+claim never uses clogging.press except [World.move_mud]
+claim never uses clogging.shed except [World.move_mud]
+
+// The fender is only knocked between runs.
+claim never uses fender.knock_clean except [World.end_run]
 
 var screen: HTMLCanvasElement? = none
 var has_gpu: Bool? = none

@@ -29,6 +29,8 @@ fn are_bonded(grains: Grains, surface: Surface, at: Int, layer: Size) -> Bool {
 }
 
 pub fn Clod.size(self, grains: Grains) -> Int {
+  claim result == range_list(@first, @end).sum(at => max(grains.pile(@surface, at).size - @base, 0))
+
   var size = 0
   for at in @first..@end { size += max(grains.pile(@surface, at).size - @base, 0) }
   size
@@ -37,6 +39,7 @@ pub fn Clod.size(self, grains: Grains) -> Int {
 // A clod is held by each face that touches rubber or other mud. A narrow groove has more wall for
 // the mud that's in it, which is why it clogs.
 pub fn Clod.stickiness(self, grains: Grains, tooth: Tooth) -> Int {
+  claim result == range_list(@first, @end).sum(at => @hold_of_pile(grains, tooth, at))
   claim result >= 0
 
   // A clod is never easier to pull off than any one grain along its bottom.
@@ -45,12 +48,15 @@ pub fn Clod.stickiness(self, grains: Grains, tooth: Tooth) -> Int {
   var total = 0
   for at in @first..@end {
     invariant total >= 0 and every done in @first..at { total >= @bottom_stickiness(grains, done) }
+    invariant total == range_list(@first, at).sum(done => @hold_of_pile(grains, tooth, done))
 
     spec before = total
     pile = grains.pile(@surface, at)
     (left, right) = (@wall_height(grains, tooth, at - 1), @wall_height(grains, tooth, at + 1))
     for layer in @base..pile.size {
       invariant total >= before and (layer <= @base or total >= pile[@base].stickiness())
+      invariant total
+        == before + range_list(@base, layer).sum(done => @hold_of_grain(grains, tooth, at, done))
 
       level = tooth.height_at(at) + layer
       faces = Int(layer == @base) + Int(level < left) + Int(level < right)
@@ -59,6 +65,28 @@ pub fn Clod.stickiness(self, grains: Grains, tooth: Tooth) -> Int {
   }
 
   total
+}
+
+spec fn Clod.hold_of_pile(self, grains: Grains, tooth: Tooth, at: Int) -> Int {
+  layers = range_list(@base, grains.pile(@surface, at).size)
+  layers.sum(layer => @hold_of_grain(grains, tooth, at, layer))
+}
+
+// A pile's lowest grain is held from below, and each grain by whatever stays behind on either side.
+spec fn Clod.hold_of_grain(self, grains: Grains, tooth: Tooth, at: Int, layer: Int) -> Int {
+  if not (@first <= at < @end) { return 0 }
+  grain = grains.pile(@surface, at).get(layer) else return 0
+  level = tooth.height_at(at) + layer
+  faces = Int(layer == @base)
+    + Int(@leaves_behind(grains, tooth, at - 1, level))
+    + Int(@leaves_behind(grains, tooth, at + 1, level))
+  faces * grain.stickiness()
+}
+
+// Whether there's rubber at this level of a sector, or mud that isn't part of the clod.
+spec fn Clod.leaves_behind(self, grains: Grains, tooth: Tooth, at: Int, level: Int) -> Bool {
+  layer = level - tooth.height_at(at)
+  layer < grains.pile(@surface, at).size and not (@first <= at < @end and layer >= @base)
 }
 
 spec fn Clod.bottom_stickiness(self, grains: Grains, at: Int) -> Int {

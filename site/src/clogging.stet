@@ -4,7 +4,7 @@ import shading { Vec2, vec2 }
 import ./clod { Clod }
 import ./flight { Flight, gravity }
 import ./grains { Grains }
-import ./patch { Patch, Station }
+import ./patch { Patch, Station, is_sunk_in }
 import ./surface { sector_count }
 import ./trail
 import ./wheel { Wheel }
@@ -25,6 +25,11 @@ const wash_per_speed: F32 = 60
 // Damp grains that are pressed against the tire may come up with it. Firm ground rubs off any mud
 // that stands proud of the knobs.
 pub fn press(wheel: Wheel, edit grains: Grains, seconds: F32, edit rng: random.Rng) {
+  claim never uses Grains.let_go except [rub]
+  claim before rub(rubbed, _, station) {
+    identical(rubbed, wheel) and is_sunk_in(wheel, old grains, station.column)
+  }
+
   turned = wheel.rim_speed().abs() * seconds
   for station in Patch.under(wheel, grains).stations {
     if station.depth < -2.5 or not (-0.25 < station.outward.x < 0.05) { continue }
@@ -48,6 +53,15 @@ fn cling(wheel: Wheel, grains: Grains, station: Station) -> F32 {
 }
 
 fn rub(wheel: Wheel, edit grains: Grains, station: Station) {
+  // The clod is proud of the knobs, and gets the soil's bearing for each of its piles.
+  claim before Grains.let_go(now, clod, tooth, force, _) {
+    bearing = trail.top_grain(now, station.column).soil.bearing
+    clod.surface == wheel.surface
+      and tooth == wheel.tooth
+      and clod.base + tooth.height_at(station.sector) == tooth.tallest()
+      and force == (bearing * F32(clod.end - clod.first)).to_int_clamped()
+  }
+
   base = wheel.tooth.tallest() - wheel.tooth.height_at(station.sector)
   clod = Clod.around(grains, wheel.surface, station.sector, base)
   force = trail.top_grain(grains, station.column).soil.bearing * F32(clod.end - clod.first)
@@ -56,6 +70,12 @@ fn rub(wheel: Wheel, edit grains: Grains, station: Station) {
 
 // Tries some of the clods against the force that it takes to keep them going round.
 pub fn shed(wheel: Wheel, edit grains: Grains, edit rng: random.Rng) {
+  claim before Grains.let_go(now, clod, tooth, force, _) {
+    clod.surface == wheel.surface
+      and tooth == wheel.tooth
+      and force == riding_force(wheel, now, clod).to_int_clamped()
+  }
+
   for _ in 0..tries {
     sector = rng.below(sector_count)
     depth = grains.pile(wheel.surface, sector).size
@@ -65,6 +85,22 @@ pub fn shed(wheel: Wheel, edit grains: Grains, edit rng: random.Rng) {
     force = outward_pull(wheel, clod) * F32(clod.size(grains)) + wash(wheel, grains, clod)
     pull(wheel, edit grains, clod, force, scatter)
   }
+}
+
+// Each grain is pulled outward by the spin, and by the part of its weight that points that way.
+// In water, each pile is dragged as well. All of that is measured at the middle of the clod.
+spec fn riding_force(wheel: Wheel, grains: Grains, clod: Clod) -> F32 {
+  middle = wheel.place_of((clod.first + clod.end) / 2, clod.base + 1)
+  arm = middle - wheel.hub
+  spin = wheel.spin * wheel.spin * arm.length()
+  weight = vec2(0, -gravity).dot(arm.normalize_or_zero())
+
+  column = trail.column_at(middle.x)
+  floor = trail.ground_height(grains, column)
+  is_in_water = F32(floor) <= middle.y < F32(floor + grains.pile(:puddles, column).size)
+  drag = wheel.rim_speed().abs() * wash_per_speed * F32(clod.end - clod.first)
+
+  (spin + weight) * F32(clod.size(grains)) + (if is_in_water { drag } else { 0 })
 }
 
 fn is_buried(place: Vec2, grains: Grains) -> Bool {

@@ -57,6 +57,12 @@ pub fn spatter(grains: Grains) -> List<Splat> {
 
 // Tries one clod against its own weight, which is enough to bring down most gravel.
 pub fn drip(bike: Bike, edit grains: Grains, edit rng: random.Rng) {
+  claim before Grains.let_go(now, clod, tooth, force, _) {
+    clod.surface == :fender
+      and tooth == slick
+      and force == (gravity * F32(clod.size(now))).to_int_clamped()
+  }
+
   slot = rng.below(slot_count)
   depth = grains.pile(:fender, slot).size
   if depth == 0 { return }
@@ -66,6 +72,8 @@ pub fn drip(bike: Bike, edit grains: Grains, edit rng: random.Rng) {
 
 // She knocks the fender clean between runs.
 pub fn knock_clean(bike: Bike, edit grains: Grains, edit rng: random.Rng) {
+  claim before Grains.let_go(_, clod, _, _, _) { clod.surface == :fender }
+
   for slot in 0..slot_count {
     clod = Clod { surface: :fender, first: slot, end: slot + 1, base: 0 }
     pull(bike, edit grains, clod, knock, vec2(-90, 110) + flight.scatter(edit rng) * 28)

@@ -66,6 +66,16 @@ pub fn World.step(edit self, throttle: F32) {
 }
 
 fn World.move_mud(edit self) {
+  // The forces on a clod come from the wheels as they really are.
+  spec bike = old @bike
+  claim before clogging.press(wheel, _, _, _) {
+    identical(wheel, bike.rear) or identical(wheel, bike.front)
+  }
+
+  claim before clogging.shed(wheel, _, _) {
+    identical(wheel, bike.rear) or identical(wheel, bike.front)
+  }
+
   for wheel in [@bike.rear, @bike.front] {
     clogging.press(wheel, edit @grains, step_seconds, edit @rng)
     clogging.shed(wheel, edit @grains, edit @rng)
