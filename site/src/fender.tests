@@ -32,3 +32,18 @@ test "clay outlasts its own weight, but not a knock" {
   knock_clean(bike, edit grains, edit rng)
   expect grains.tally().fender == 0 and grains.tally().air == 1
 }
+
+// Stacks this many of a grain in one slot, and says how many are there after a while.
+fn left_hanging(grain: Grain, count: Int) -> Int {
+  var grains = level_ground([grain, grain]), rng = random.new(1)
+  bike = Bike(grains, blocks, 100)
+  for column in 0..count { grains.shift(:ground, column, :fender, 40) }
+  for _ in 0..5000 { drip(bike, edit grains, edit rng) }
+  grains.tally().fender
+}
+
+// Each grain weighs 300. These hold 324, 294 and 900, which is just enough for three.
+expect left_hanging(Grain { soil: :loam, dampness: 1 }, 1) == 1
+expect left_hanging(Grain { soil: :gravel, dampness: 3 }, 1) == 0
+expect left_hanging(Grain { soil: :clay, dampness: 1 }, 3) == 3
+expect left_hanging(Grain { soil: :clay, dampness: 1 }, 4) == 0

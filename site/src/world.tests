@@ -1,4 +1,8 @@
 import math
+import ./bike { held_up }
+import ./clogging { dry_clay, muddied }
+import ./grains { clay }
+import ./patch { random_tooth }
 import ./surface { sector_count }
 import ./tooth { blocks, slick }
 
@@ -72,6 +76,57 @@ test "a slow ride through clay packs the grooves, and speed throws the mud out i
   ride(edit world, 1, 1)
   expect world.grains.air.any(it => it.flight.position().y > world.bike.rear.hub.y + 40)
   expect mud_on_rear(world) < 350
+}
+
+// She's at the top of a long drop, with seven grains of clay side by side on a slick.
+fn falling_with_clod() -> World {
+  var world = World(1, slick)
+  world.grains = muddied(dry_clay, 20, List.filled(7, [clay]))
+  world.bike = held_up(world.grains, slick, 5000, 0)
+  world
+}
+
+test "as she pedals, a clod holds just below the speed that beats it, and goes just above it" {
+  // Each grain holds 2,500. At the bottom of the wheel that's 300 + 42.5 × 7.195², where the rim's
+  // speed is 295 and the throttle is 0.59.
+  var world = falling_with_clod()
+  ride(edit world, 0.588, 5)
+  expect world.grains.tally().tires == 7
+
+  world = falling_with_clod()
+  ride(edit world, 0.595, 5)
+  expect world.grains.tally().tires == 0
+}
+
+test "as she speeds up along the trail, a clod stays in its groove until it's beaten" {
+  for seed in 0..8 {
+    var world = World(seed, blocks), throttle: F32 = 0.55, pull: F32 = 0, steps_beaten = 0
+
+    // It lies clear of the groove's walls, so each grain holds 2,500.
+    world.grains = muddied(dry_clay, 13, List.filled(3, [clay]))
+    world.bike = Bike(world.grains, blocks, 500)
+    while world.grains.tally().tires == 3 and throttle < 1 {
+      throttle += 0.0002
+      world.step(throttle)
+      wheel = world.bike.rear
+      pull = 42.5 * wheel.spin * wheel.spin - 300 * wheel.outward(14).y
+      if pull > 2500 { steps_beaten += 1 }
+    }
+
+    // A clod this wide is tried in about one step out of seven.
+    expect world.grains.tally().tires == 0 and pull > 2500 and steps_beaten < 50
+  }
+}
+
+test "the front tire sheds its mud too" {
+  var world = World(1, slick)
+  world.grains = muddied(dry_clay, 0, [])
+  world.bike = held_up(world.grains, slick, 5000, 0)
+  for sector in 0..sector_count { world.grains.shift(:ground, sector, :front_tire, sector) }
+  ride(edit world, 0, 5)
+
+  // Dust has nothing to hold it, so it falls from the lower half of a wheel that isn't turning.
+  expect 140 <= world.grains.tally().tires < 145
 }
 
 test "narrow grooves stay clogged at a speed that clears wide ones" {
@@ -196,9 +251,7 @@ test "she stays upright through whole laps on random teeth, which change as she 
   set_time_limit(4m)
   var world = World(2, blocks), rng = random.new(3)
   for _ in 0..200 {
-    var carved = copy slick
-    for edit height in carved.heights { height = rng.below(8) }
-    world.fit(carved)
+    world.fit(random_tooth(edit rng))
     ride(edit world, F32(rng.float()).sqrt(), 1)
     expect_upright(world)
   }
