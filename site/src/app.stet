@@ -16,6 +16,9 @@ import ./run { Record }
 import ./tooth
 import ./world { World, step_seconds }
 
+// Grains are only made when a world begins.
+claim never uses Grains.new except [World.new]
+
 // A clod is only ever pulled by these, and each of them claims what force it uses.
 claim never uses Grains.let_go except [
   clogging.press,

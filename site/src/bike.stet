@@ -1,7 +1,7 @@
 // The bike is two wheels, which its frame keeps a fixed distance apart. She drives the rear one.
 import shading { Vec2, vec2 }
 import ./flight { gravity }
-import ./grains { Grains }
+import ./grains { Grains, keeps_every_soil }
 import ./grip
 import ./patch { Footing, Patch, is_off_the_ground }
 import ./surface { Surface }
@@ -65,6 +65,8 @@ pub fn Bike.push(self, throttle: F32) -> F32 {
 
 // The step has to be short enough that a tire moves by about one grain.
 pub fn Bike.step(edit self, edit grains: Grains, throttle: F32, seconds: F32) {
+  claim keeps_every_soil(old grains, grains)
+
   // With neither tire touching, only gravity, drag and the frame move her, whatever the throttle.
   claim if is_off_the_ground(old @rear, old grains) and is_off_the_ground(old @front, old grains) {
     identical(grains, old grains) and has_only_flown(old self, self, grains, seconds)
@@ -85,6 +87,7 @@ pub fn Bike.step(edit self, edit grains: Grains, throttle: F32, seconds: F32) {
 }
 
 fn roll(edit wheel: Wheel, edit grains: Grains, heading: Vec2, seconds: F32) {
+  claim keeps_every_soil(old grains, grains)
   claim if is_off_the_ground(old wheel, old grains) {
     identical(grains, old grains)
       and identical(wheel, Wheel { ..old wheel, velocity: fallen(old wheel, grains, seconds) })

@@ -72,7 +72,7 @@ pub fn drip(bike: Bike, edit grains: Grains, edit rng: random.Rng) {
 
 // She knocks the fender clean between runs.
 pub fn knock_clean(bike: Bike, edit grains: Grains, edit rng: random.Rng) {
-  claim before Grains.let_go(_, clod, _, _, _) { clod.surface == :fender }
+  claim before Grains.let_go(_, clod, _, force, _) { clod.surface == :fender and force == knock }
 
   for slot in 0..slot_count {
     clod = Clod { surface: :fender, first: slot, end: slot + 1, base: 0 }

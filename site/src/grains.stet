@@ -19,12 +19,12 @@ pub type Grains {
   // The ground is never dug bare, so there's nothing but grains for a tire to stand on.
   claim every column in 0..column_count { @piles[column].size > 0 }
 
-spec fn Grains.amount_of(self, soil: Soil) -> Int {
+pub spec fn Grains.amount_of(self, soil: Soil) -> Int {
   @piles.sum(pile => pile.count(grain => grain.soil == soil))
     + @air.count(it => it.grain.soil == soil)
 }
 
-spec fn keeps_every_soil(before: Grains, after: Grains) -> Bool {
+pub spec fn keeps_every_soil(before: Grains, after: Grains) -> Bool {
   after.supply == before.supply
     and every soil: Soil { after.amount_of(soil) == before.amount_of(soil) }
 }

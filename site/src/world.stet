@@ -6,7 +6,7 @@ import ./bike { Bike }
 import ./clogging
 import ./fender
 import ./flight { Flight }
-import ./grains { Grains }
+import ./grains { Grains, keeps_every_soil }
 import ./rake { rake }
 import ./rider { Rider }
 import ./roost
@@ -54,6 +54,8 @@ pub fn World.fit(edit self, tooth: Tooth) { @bike.fit(tooth) }
 
 // The throttle runs from 0 to 1.
 pub fn World.step(edit self, throttle: F32) {
+  claim keeps_every_soil(old @grains, @grains)
+
   @time += step_seconds
   for _ in 0..bike_steps {
     @bike.step(edit @grains, throttle, step_seconds / F32(bike_steps))
@@ -66,6 +68,8 @@ pub fn World.step(edit self, throttle: F32) {
 }
 
 fn World.move_mud(edit self) {
+  claim keeps_every_soil(old @grains, @grains)
+
   // The forces on a clod come from the wheels as they really are.
   spec bike = old @bike
   claim before clogging.press(wheel, _, _, _) {
@@ -88,6 +92,8 @@ fn World.move_mud(edit self) {
 }
 
 fn World.tend_trail(edit self) {
+  claim keeps_every_soil(old @grains, @grains)
+
   column = trail.column_at(@bike.rear.hub.x)
   (first, last) = (column - lively_reach, column + lively_reach)
   @water.flow(edit @grains, first, last, step_seconds)
@@ -97,6 +103,8 @@ fn World.tend_trail(edit self) {
 
 // Keeps a record of the fender, and begins the next run with a clean one.
 pub fn World.end_run(edit self, ending: Ending) {
+  claim keeps_every_soil(old @grains, @grains)
+
   @records.insert(0, Record {
     number: @run.number,
     ending,
