@@ -42,6 +42,23 @@ test "level ground pushes straight up, by as much as it's pressed in" {
   expect 23_800 < footing.contacts.sum(it => it.load) < 24_200
 }
 
+test "the hardpan pushes back by as much as it's pressed in, too" {
+  // The bedrock is level here. Six columns are sunk by 0.386 in all, and the hardpan bears 9,000.
+  grains = shaped_ground(clay, column => trail.bedrock(column) + 1)
+  wheel = Wheel { ..wheel_on(0, slick, 0), hub: vec2(112, F32(trail.bedrock(112) + 1) + 40.9) }
+  expect 3450 < contacts_of(wheel, grains).sum(it => it.load) < 3500
+}
+
+test "a contact is muddy just where there's mud between the tire and the ground" {
+  // The mud is on the half of the tire that's behind the hub.
+  var grains = shaped_ground(clay, _ => 0)
+  for sector in 20..40 { grains.shift(:ground, 300 + sector, :rear_tire, sector) }
+  contacts = contacts_of(wheel_on(20, slick, 40.9), grains)
+
+  // It's one grain thick, so half of its chord is the root of 42² - 40.9², which is 9.55.
+  expect contacts.map(it => it.is_muddy) == List.filled(10, true) + List.filled(3, false)
+}
+
 test "a knob touches with its tip, and the groove beside it doesn't" {
   grains = shaped_ground(clay, _ => 0)
   expect contacts_of(wheel_on(6, blocks, 47.01), grains).is_empty()
@@ -52,8 +69,10 @@ test "a knob touches with its tip, and the groove beside it doesn't" {
 }
 
 // One knob stands on a shelf that runs from column `first` to 105. Its back edge is in column 96.
-fn bite_on_shelf(first: Int, height: F32, slip: F32) -> Int {
-  grains = shaped_ground(clay, column => if first <= column <= 105 { 0 } else { -10 })
+// `mud` is how deep the groove behind that edge is packed.
+fn bite_on_shelf(first: Int, height: F32, slip: F32, mud: Int = 0) -> Int {
+  var grains = shaped_ground(clay, column => if first <= column <= 105 { 0 } else { -10 })
+  for k in 0..8 * mud { grains.shift(:ground, 300 + k, :rear_tire, 10 + k % 8) }
   contacts_of(wheel_on(6, blocks, height), grains, slip).sum(it => it.bite)
 }
 
@@ -64,6 +83,11 @@ test "a knob bites only on the grains that stand against the edge that it's push
   expect bite_on_shelf(94, 42, slip: 10) == 3
   expect bite_on_shelf(96, 42, slip: 10) == 0
   expect bite_on_shelf(96, 42, slip: -10) == 3
+}
+
+test "mud in a groove hides as much of the edge as it covers" {
+  expect bite_on_shelf(94, 42, slip: 10, mud: 3) == 1
+  expect bite_on_shelf(94, 42, slip: 10, mud: 5) == 0
 }
 
 test "a ridge that reaches into a groove isn't touched until it meets the casing" {
