@@ -53,7 +53,7 @@ fn cling(wheel: Wheel, grains: Grains, station: Station) -> F32 {
 }
 
 fn rub(wheel: Wheel, edit grains: Grains, station: Station) {
-  // The clod is proud of the knobs, and gets the soil's bearing for each of its piles.
+  // Here the clod begins at the height of the knobs. It gets the soil's bearing for each pile.
   claim before Grains.let_go(now, clod, tooth, force, _) {
     bearing = trail.top_grain(now, station.column).soil.bearing
     clod.surface == wheel.surface
@@ -117,9 +117,8 @@ fn outward_pull(wheel: Wheel, clod: Clod) -> F32 {
 fn wash(wheel: Wheel, grains: Grains, clod: Clod) -> F32 {
   middle = middle_of(wheel, clod)
   column = trail.column_at(middle.x)
-  if F32(trail.ground_height(grains, column))
-      <= middle.y
-      < F32(trail.water_height(grains, column)) {
+  (bed, level) = (trail.ground_height(grains, column), trail.water_height(grains, column))
+  if F32(bed) <= middle.y < F32(level) {
     wheel.rim_speed().abs() * wash_per_speed * F32(clod.end - clod.first)
   } else {
     0

@@ -62,6 +62,9 @@ fn Water.accelerate(edit self, grains: Grains, column: Int, seconds: F32) {
 
 // How deep a wheel is in water.
 pub fn wading_depth(wheel: Wheel, grains: Grains) -> F32 {
+  // A depth below zero would turn the water's drag into a push.
+  claim not (result < 0)
+
   column = trail.column_at(wheel.hub.x)
   under_surface = F32(trail.water_height(grains, column)) - (wheel.hub.y - wheel.radius())
   under_surface.clamp(0, F32(grains.pile(:puddles, column).size))
