@@ -31,7 +31,7 @@ pub fn press(wheel: Wheel, edit grains: Grains, seconds: F32, edit rng: random.R
   }
 
   turned = wheel.rim_speed().abs() * seconds
-  for station in Patch.under(wheel, grains).stations {
+  for station in Patch.under(wheel, grains, ahead: 2).stations {
     if station.depth < -2.5 or not (-0.25 < station.outward.x < 0.05) { continue }
     stickiness = F32(trail.top_grain(grains, station.column).stickiness())
     if rng.chance(turned * stickiness * cling(wheel, grains, station)) {

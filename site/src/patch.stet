@@ -43,13 +43,14 @@ pub data Station { column: Int, sector: Int, outline: Int, outward: Vec2, depth:
 // The stations run from the back of the wheel to its front.
 pub type Patch { pub readonly stations: List<Station> }
 
-pub fn Patch.under(wheel: Wheel, grains: Grains) -> Patch {
+// It ends `ahead` columns in front of the hub, which saves work for a caller that wants its back.
+pub fn Patch.under(wheel: Wheel, grains: Grains, ahead: Size = half_width) -> Patch {
   claim every station in result.stations {
     if station.depth > 0 { is_sunk_in(wheel, grains, station.column) }
   }
 
   (first, radius) = (trail.column_at(wheel.hub.x) - half_width, wheel.radius())
-  stations = List.filled_by(2 * half_width + 1, k => {
+  stations = List.filled_by(half_width + 1 + ahead, k => {
     column = first + k
     across = F32(column) + 0.5 - wheel.hub.x
     outward = vec2(across, -(radius * radius - across * across).sqrt()) / radius

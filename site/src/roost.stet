@@ -15,7 +15,7 @@ const roll_rate: F32 = 0.007
 
 pub fn throw(wheel: Wheel, edit grains: Grains, seconds: F32, edit rng: random.Rng) {
   slip = max(wheel.rim_speed() - wheel.velocity.length() - bike.spinning_slip, 0)
-  for station in Patch.under(wheel, grains).stations {
+  for station in Patch.under(wheel, grains, ahead: 0).stations {
     if station.depth < -1 or station.outward.x > 0 { continue }
     is_loose = trail.top_grain(grains, station.column).soil == :gravel
     rate = slip * slip_rate + (if is_loose { wheel.rim_speed().abs() * roll_rate } else { 0 })
