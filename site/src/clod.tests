@@ -41,3 +41,17 @@ test "a clod holds against a force that equals its stickiness, and not against o
   grains.let_go(clod, wide_groove, 35_001, (_, _) => at_rest)
   expect grains.tally().tires == 0 and grains.tally().air == 24
 }
+
+test "the groove where a tire's sectors begin holds one clod, as the others do" {
+  var grains = level_ground([clay, clay])
+  for sector in -3..3 { grains.shift(:ground, sector, :rear_tire, sector) }
+  expect Clod.around(grains, :rear_tire, 0, 0).size(grains) == 6
+}
+
+test "mud at one end of the fender doesn't hold mud at the other" {
+  var grains = level_ground([clay, clay])
+  for slot in [0, 95] { grains.shift(:ground, slot, :fender, slot) }
+  for slot in [0, 95] {
+    expect Clod.around(grains, :fender, slot, 0).stickiness(grains, slick) == 2500
+  }
+}
