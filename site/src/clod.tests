@@ -1,5 +1,7 @@
+import random
 import ./grain { Grain }
 import ./grains { at_rest, clay, gravel, level_ground }
+import ./surface { column_count }
 import ./tooth { slick }
 
 const wide_groove = Tooth { heights: [4, 0, 0, 0, 0, 0, 0, 4, 4, 4, 4, 4, 4, 4] }
@@ -54,4 +56,56 @@ test "mud at one end of the fender doesn't hold mud at the other" {
   for slot in [0, 95] {
     expect Clod.around(grains, :fender, slot, 0).stickiness(grains, slick) == 2500
   }
+}
+
+// Twelve piles of clay, some of which are empty. A few of the grains are too dry to bond.
+fn random_mud(edit rng: random.Rng) -> List<List<Grain>> {
+  List.filled_by(12, _ => List.filled_by(rng.below(6), _ => Grain {
+    soil: :clay,
+    dampness: rng.below(10),
+  }))
+}
+
+// The surface has a copy of the mud at each of these places.
+fn spread_on(surface: Surface, mud: [List<Grain>], places: [Int]) -> Grains {
+  var columns: List<List<Grain>> = List.filled(column_count, [clay])
+  for k, pile in mud {
+    for _ in places { columns[k].extend(pile.reversed()) }
+  }
+
+  var grains = Grains(columns, List.filled(column_count, List<Grain>()))
+  for first in places {
+    for k, pile in mud {
+      for _ in pile { grains.shift(:ground, k, surface, first + k) }
+    }
+  }
+
+  grains
+}
+
+// The size and the stickiness of the clod around each grain of the mud that begins at `first`.
+fn clods_from(grains: Grains, surface: Surface, first: Int) -> List<(Int, Int)> {
+  var clods = List<(Int, Int)>()
+  for at in first..first + 12 {
+    for layer in 0..grains.pile(surface, at).size {
+      clod = Clod.around(grains, surface, at, layer)
+      clods.push((clod.size(grains), clod.stickiness(grains, slick)))
+    }
+  }
+
+  clods
+}
+
+test "the same mud makes the same clods, wherever it is on a tire or the fender" (seed: u8) {
+  var rng = random.new(seed)
+  mud = random_mud(edit rng)
+  expected = clods_from(spread_on(:rear_tire, mud, [100]), :rear_tire, 100)
+
+  for surface in [Surface.rear_tire, Surface.front_tire] {
+    first = -rng.below(13)
+    expect clods_from(spread_on(surface, mud, [first]), surface, first) == expected
+  }
+
+  fender = spread_on(:fender, mud, [0, 84])
+  expect clods_from(fender, :fender, 0) == expected and clods_from(fender, :fender, 84) == expected
 }
