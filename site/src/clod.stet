@@ -5,24 +5,35 @@ import ./tooth { Tooth }
 
 const widest_clod = 9
 
-// It takes in the piles from `first` up to `end`, apart from the lowest `base` grains of each.
+// It takes in the piles from `first` up to `end`, apart from the lowest `base` grains of each. On a
+// tire, they may run on past the last sector to the first ones.
 pub data Clod { surface: Surface, first: Size, end: Size, base: Size }
-  where first < end <= surface.size
+  where first < surface.size and first < end < first + surface.size and surface.reaches(end - 1)
+
+// Where it meets the pile that has this place among all the world's piles, if it does.
+pub spec fn Clod.meets(self, index: Int) -> Int? {
+  at = index - @surface.first
+  if not (0 <= at < @surface.size) { return none }
+  onward = if at < @first { at + @surface.size } else { at }
+  if onward < @end { onward } else { none }
+}
 
 // The clod that would break away at this grain. It spreads both ways for as far as the grains in
 // that layer are damp enough to bond.
 pub fn Clod.around(grains: Grains, surface: Surface, at: Int, base: Size) -> Clod {
-  var first = at.floor_mod(surface.size), end = first + 1
+  var first = at, end = at + 1
   for _ in 0..widest_clod / 2 {
-    if first > 0 and are_bonded(grains, surface, first - 1, base) { first -= 1 }
-    if end < surface.size and are_bonded(grains, surface, end - 1, base) { end += 1 }
+    if are_bonded(grains, surface, first - 1, base) { first -= 1 }
+    if are_bonded(grains, surface, end - 1, base) { end += 1 }
   }
 
-  Clod { surface, first, end, base }
+  start = first.floor_mod(surface.size)
+  Clod { surface, first: start, end: start + (end - first), base }
 }
 
 // Whether the grain in this layer of a pile is bonded to the one in the next pile.
 fn are_bonded(grains: Grains, surface: Surface, at: Int, layer: Size) -> Bool {
+  if not (surface.reaches(at) and surface.reaches(at + 1)) { return false }
   here = grains.pile(surface, at).get(layer) else return false
   next = grains.pile(surface, at + 1).get(layer) else return false
   here.stickiness() > 0 and next.stickiness() > 0
@@ -86,7 +97,9 @@ spec fn Clod.hold_of_grain(self, grains: Grains, tooth: Tooth, at: Int, layer: I
 // Whether there's rubber at this level of a sector, or mud that isn't part of the clod.
 spec fn Clod.leaves_behind(self, grains: Grains, tooth: Tooth, at: Int, level: Int) -> Bool {
   layer = level - tooth.height_at(at)
-  layer < grains.pile(@surface, at).size and not (@first <= at < @end and layer >= @base)
+  @surface.reaches(at)
+    and layer < grains.pile(@surface, at).size
+    and not (@first <= at < @end and layer >= @base)
 }
 
 spec fn Clod.bottom_stickiness(self, grains: Grains, at: Int) -> Int {
@@ -96,6 +109,7 @@ spec fn Clod.bottom_stickiness(self, grains: Grains, at: Int) -> Int {
 
 // How high the rubber and mud would stand at a sector once this clod had gone.
 fn Clod.wall_height(self, grains: Grains, tooth: Tooth, at: Int) -> Int {
+  if not @surface.reaches(at) { return 0 }
   mud = grains.pile(@surface, at).size
   tooth.height_at(at) + (if @first <= at < @end { min(mud, @base) } else { mud })
 }

@@ -92,20 +92,32 @@ pub fn Grains.let_go(
   launch: pure fn(Int, Int) -> Flight,
 ) {
   require clod.surface is not :ground
-  spec start = clod.surface.first + clod.first
-  spec end = clod.surface.first + clod.end
   spec is_beaten = force > clod.stickiness(old self, tooth)
 
   claim keeps_every_soil(old self, self)
   claim is_beaten or identical(self, old self)
   claim every index, pile in old @piles {
     @piles[index].size
-      == if is_beaten and start <= index < end { min(pile.size, clod.base) } else { pile.size }
+      == if is_beaten and clod.meets(index) is not none {
+        min(pile.size, clod.base)
+      } else {
+        pile.size
+      }
   }
 
   if force <= clod.stickiness(self, tooth) { return }
   for at in clod.first..clod.end {
-    @strip(clod.surface.first + at, clod.base, layer => launch(at, layer))
+    invariant keeps_every_soil(old self, self)
+    invariant every index, pile in old @piles {
+      @piles[index].size
+        == if clod.meets(index) is some(done) and done < at {
+          min(pile.size, clod.base)
+        } else {
+          pile.size
+        }
+    }
+
+    @strip(clod.surface.index(at), clod.base, layer => launch(at, layer))
   }
 }
 

@@ -1,4 +1,4 @@
-// The surfaces that grains can rest on. Each is a row of piles, and its ends are joined.
+// The surfaces that grains can rest on. Each is a row of piles.
 
 pub const column_count = 5600
 pub const sector_count = 280
@@ -19,8 +19,14 @@ pub const pile_count = first_bike_pile + 2 * sector_count + slot_count
 // Grains lie loose on the trail, and have to stick to anything else.
 pub type TrailSurface = Surface where it is :ground | :puddles
 
+// The trail and the tires are loops, but the fender has two ends.
+pub fn Surface.reaches(self, at: Int) -> Bool { self != :fender or 0 <= at < @size }
+
 pub fn Surface.index(self, at: Int) -> Int {
   claim @first <= result < @first + @size <= pile_count
+  claim if 0 <= at < 2 * @size {
+    result == @first + (if at < @size { at } else { at - @size })
+  }
 
   @first + at.floor_mod(@size)
 }
