@@ -148,3 +148,10 @@ test "the ground rubs only the mud that it touches, and that stands proud of the
   packed = muddied(dry_clay, 14, [List.filled(8, weak)])
   expect left_after_rubbing(spun(14, 5, blocks, height: 45), packed) == 6
 }
+
+test "rubbing the tip of a knob leaves the mud at the bottom of the next groove" {
+  // The knob ends at sector 20, and the ground is five grains below the mud in the groove.
+  square = Tooth { heights: [0, 0, 0, 0, 6, 6, 6, 0, 0, 0, 0, 0, 0, 0] }
+  grains = muddied(dry_clay, 20, clay_coat([1, 1, 1, 1]))
+  expect left_after_rubbing(spun(20, 5, square, height: 47.5), grains) == 3
+}
