@@ -1,6 +1,7 @@
 import random
 import ./grain { Grain }
 import ./grains { at_rest, clay, gravel, level_ground }
+import ./patch { random_tooth }
 import ./surface { column_count }
 import ./tooth { slick }
 
@@ -108,4 +109,41 @@ test "the same mud makes the same clods, wherever it is on a tire or the fender"
 
   fender = spread_on(:fender, mud, [0, 84])
   expect clods_from(fender, :fender, 0) == expected and clods_from(fender, :fender, 84) == expected
+}
+
+// The sector and the height of each grain of the mud at sector 100 that's no longer there.
+fn grains_gone(before: Grains, after: Grains, tooth: Tooth) -> List<(Int, Int)> {
+  var gone = List<(Int, Int)>()
+  for at in 100..112 {
+    for layer in after.pile(:rear_tire, at).size..before.pile(:rear_tire, at).size {
+      gone.push((at, tooth.height_at(at) + layer))
+    }
+  }
+
+  gone
+}
+
+// Whether all of these grains can be reached from one of them, going from face to face.
+fn is_one_lump(places: [(Int, Int)], start: (Int, Int)) -> Bool {
+  var reached: List<(Int, Int)> = [start]
+  for _ in places {
+    reached =
+      places.filter(it => reached.any(near => (it.0 - near.0).abs() + (it.1 - near.1).abs() <= 1))
+  }
+
+  places.has(start) and reached.size == places.size
+}
+
+test "on any tooth, what lets go is one lump, with the grain that it broke away at" (seed: u8) {
+  var rng = random.new(seed)
+  tooth = random_tooth(edit rng)
+  before = spread_on(:rear_tire, random_mud(edit rng), [100])
+  for at in 100..112 {
+    depth = before.pile(:rear_tire, at).size
+    if depth == 0 { continue }
+    layer = rng.below(depth)
+    var after = copy before
+    after.let_go(Clod.around(before, :rear_tire, at, layer), tooth, 1_000_000, (_, _) => at_rest)
+    expect is_one_lump(grains_gone(before, after, tooth), (at, tooth.height_at(at) + layer))
+  }
 }

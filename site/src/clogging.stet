@@ -53,12 +53,12 @@ fn cling(wheel: Wheel, grains: Grains, station: Station) -> F32 {
 }
 
 fn rub(wheel: Wheel, edit grains: Grains, station: Station) {
-  // Here the clod begins at the height of the knobs. It gets the soil's bearing for each pile.
+  // Only mud that stands above the knobs is rubbed. It gets the soil's bearing for each pile.
   claim before Grains.let_go(now, clod, tooth, force, _) {
     bearing = trail.top_grain(now, station.column).soil.bearing
     clod.surface == wheel.surface
       and tooth == wheel.tooth
-      and clod.base + tooth.height_at(station.sector) == tooth.tallest()
+      and (every at in clod.first..clod.end { clod.base + tooth.height_at(at) >= tooth.tallest() })
       and force == (bearing * F32(clod.end - clod.first)).to_int_clamped()
   }
 
