@@ -5,9 +5,9 @@ import ./tooth { Tooth }
 
 const widest_clod = 9
 
-// It takes in the piles from `first` up to `end`, apart from the lowest `base` grains of each. On a
-// tire, they may run on past the last sector to the first ones.
-pub data Clod { surface: Surface, first: Size, end: Size, base: Size }
+// It takes in the piles from `first` up to `end`, which on a tire may run on past the last sector
+// to the first ones. It breaks away at `level`, which is measured from the casing as a knob is.
+pub data Clod { surface: Surface, first: Size, end: Size, level: Size }
   where first < surface.size and first < end < first + surface.size and surface.reaches(end - 1)
 
 // Where it meets the pile that has this place among all the world's piles, if it does.
@@ -18,32 +18,38 @@ pub spec fn Clod.meets(self, index: Int) -> Int? {
   if onward < @end { onward } else { none }
 }
 
-// The clod that would break away at this grain. It spreads both ways for as far as the grains in
-// that layer are damp enough to bond.
-pub fn Clod.around(grains: Grains, surface: Surface, at: Int, base: Size) -> Clod {
+// The clod that would break away at this level of a pile. It spreads both ways for as far as there
+// are grains at that level which are damp enough to bond.
+pub fn Clod.around(grains: Grains, surface: Surface, tooth: Tooth, at: Int, level: Size) -> Clod {
   var first = at, end = at + 1
-  for _ in 0..widest_clod / 2 {
-    if are_bonded(grains, surface, first - 1, base) { first -= 1 }
-    if are_bonded(grains, surface, end - 1, base) { end += 1 }
+  if can_bond(grains, surface, tooth, at, level) {
+    for _ in 0..widest_clod / 2 {
+      if can_bond(grains, surface, tooth, first - 1, level) { first -= 1 }
+      if can_bond(grains, surface, tooth, end, level) { end += 1 }
+    }
   }
 
   start = first.floor_mod(surface.size)
-  Clod { surface, first: start, end: start + (end - first), base }
+  Clod { surface, first: start, end: start + (end - first), level }
 }
 
-// Whether the grain in this layer of a pile is bonded to the one in the next pile.
-fn are_bonded(grains: Grains, surface: Surface, at: Int, layer: Size) -> Bool {
-  if not (surface.reaches(at) and surface.reaches(at + 1)) { return false }
-  here = grains.pile(surface, at).get(layer) else return false
-  next = grains.pile(surface, at + 1).get(layer) else return false
-  here.stickiness() > 0 and next.stickiness() > 0
+fn can_bond(grains: Grains, surface: Surface, tooth: Tooth, at: Int, level: Size) -> Bool {
+  grain = grains.pile(surface, at).get(level - tooth.height_at(at)) else return false
+  surface.reaches(at) and grain.stickiness() > 0
 }
 
-pub fn Clod.size(self, grains: Grains) -> Int {
-  claim result == range_list(@first, @end).sum(at => max(grains.pile(@surface, at).size - @base, 0))
+// How many grains of a pile are below the clod.
+pub fn Clod.base(self, tooth: Tooth, at: Int) -> Size { max(@level - tooth.height_at(at), 0) }
+
+pub fn Clod.size(self, grains: Grains, tooth: Tooth) -> Int {
+  claim result
+    == range_list(@first, @end).sum(at => max(grains.pile(@surface, at).size - @base(tooth, at), 0))
 
   var size = 0
-  for at in @first..@end { size += max(grains.pile(@surface, at).size - @base, 0) }
+  for at in @first..@end {
+    size += max(grains.pile(@surface, at).size - @base(tooth, at), 0)
+  }
+
   size
 }
 
@@ -54,23 +60,24 @@ pub fn Clod.stickiness(self, grains: Grains, tooth: Tooth) -> Int {
   claim result >= 0
 
   // A clod is never easier to pull off than any one grain along its bottom.
-  claim every at in @first..@end { result >= @bottom_stickiness(grains, at) }
+  claim every at in @first..@end { result >= @bottom_stickiness(grains, tooth, at) }
 
   var total = 0
   for at in @first..@end {
-    invariant total >= 0 and every done in @first..at { total >= @bottom_stickiness(grains, done) }
+    invariant total >= 0
+      and every done in @first..at { total >= @bottom_stickiness(grains, tooth, done) }
     invariant total == range_list(@first, at).sum(done => @hold_of_pile(grains, tooth, done))
 
     spec before = total
-    pile = grains.pile(@surface, at)
+    (pile, base) = (grains.pile(@surface, at), @base(tooth, at))
     (left, right) = (@wall_height(grains, tooth, at - 1), @wall_height(grains, tooth, at + 1))
-    for layer in @base..pile.size {
-      invariant total >= before and (layer <= @base or total >= pile[@base].stickiness())
+    for layer in base..pile.size {
+      invariant total >= before and (layer <= base or total >= pile[base].stickiness())
       invariant total
-        == before + range_list(@base, layer).sum(done => @hold_of_grain(grains, tooth, at, done))
+        == before + range_list(base, layer).sum(done => @hold_of_grain(grains, tooth, at, done))
 
       level = tooth.height_at(at) + layer
-      faces = Int(layer == @base) + Int(level < left) + Int(level < right)
+      faces = Int(layer == base) + Int(level < left) + Int(level < right)
       total += faces * pile[layer].stickiness()
     }
   }
@@ -79,7 +86,7 @@ pub fn Clod.stickiness(self, grains: Grains, tooth: Tooth) -> Int {
 }
 
 spec fn Clod.hold_of_pile(self, grains: Grains, tooth: Tooth, at: Int) -> Int {
-  layers = range_list(@base, grains.pile(@surface, at).size)
+  layers = range_list(@base(tooth, at), grains.pile(@surface, at).size)
   layers.sum(layer => @hold_of_grain(grains, tooth, at, layer))
 }
 
@@ -88,7 +95,7 @@ spec fn Clod.hold_of_grain(self, grains: Grains, tooth: Tooth, at: Int, layer: I
   if not (@first <= at < @end) { return 0 }
   grain = grains.pile(@surface, at).get(layer) else return 0
   level = tooth.height_at(at) + layer
-  faces = Int(layer == @base)
+  faces = Int(layer == @base(tooth, at))
     + Int(@leaves_behind(grains, tooth, at - 1, level))
     + Int(@leaves_behind(grains, tooth, at + 1, level))
   faces * grain.stickiness()
@@ -99,17 +106,17 @@ spec fn Clod.leaves_behind(self, grains: Grains, tooth: Tooth, at: Int, level: I
   layer = level - tooth.height_at(at)
   @surface.reaches(at)
     and layer < grains.pile(@surface, at).size
-    and not (@first <= at < @end and layer >= @base)
+    and not (@first <= at < @end and layer >= @base(tooth, at))
 }
 
-spec fn Clod.bottom_stickiness(self, grains: Grains, at: Int) -> Int {
-  pile = grains.pile(@surface, at)
-  if @base < pile.size { pile[@base].stickiness() } else { 0 }
+spec fn Clod.bottom_stickiness(self, grains: Grains, tooth: Tooth, at: Int) -> Int {
+  (pile, base) = (grains.pile(@surface, at), @base(tooth, at))
+  if base < pile.size { pile[base].stickiness() } else { 0 }
 }
 
 // How high the rubber and mud would stand at a sector once this clod had gone.
 fn Clod.wall_height(self, grains: Grains, tooth: Tooth, at: Int) -> Int {
   if not @surface.reaches(at) { return 0 }
   mud = grains.pile(@surface, at).size
-  tooth.height_at(at) + (if @first <= at < @end { min(mud, @base) } else { mud })
+  tooth.height_at(at) + (if @first <= at < @end { min(mud, @base(tooth, at)) } else { mud })
 }

@@ -19,25 +19,26 @@ fn packed_with(grain: Grain, last: Int) -> Grains {
 }
 
 test "damp grains make one clod, and dry ones come away a pile at a time" {
-  whole = Clod { surface: :rear_tire, first: 1, end: 7, base: 0 }
-  expect Clod.around(packed_with(clay, 6), :rear_tire, 3, 0) == whole
-  expect Clod.around(packed_with(gravel, 6), :rear_tire, 3, 0) == Clod { ..whole, first: 3, end: 4 }
+  whole = Clod { surface: :rear_tire, first: 1, end: 7, level: 0 }
+  expect Clod.around(packed_with(clay, 6), :rear_tire, slick, 3, 0) == whole
+  expect Clod.around(packed_with(gravel, 6), :rear_tire, slick, 3, 0)
+    == Clod { ..whole, first: 3, end: 4 }
 }
 
 test "a clod is held by its floor and its walls" {
   (wide, narrow) = (packed_with(clay, 6), packed_with(clay, 2))
-  in_wide = Clod.around(wide, :rear_tire, 3, 0)
-  in_narrow = Clod.around(narrow, :rear_tire, 1, 0)
-  expect in_wide.size(wide) == 24 and in_narrow.size(narrow) == 8
+  in_wide = Clod.around(wide, :rear_tire, wide_groove, 3, 0)
+  in_narrow = Clod.around(narrow, :rear_tire, narrow_groove, 1, 0)
+  expect in_wide.size(wide, wide_groove) == 24 and in_narrow.size(narrow, narrow_groove) == 8
   expect in_wide.stickiness(wide, wide_groove) == (6 + 4 + 4) * 2500
   expect in_wide.stickiness(wide, slick) == 6 * 2500
   expect in_narrow.stickiness(narrow, narrow_groove) == (2 + 4 + 4) * 2500
-  expect Clod { ..in_wide, base: 3 }.stickiness(wide, wide_groove) == (6 + 1 + 1) * 2500
+  expect Clod { ..in_wide, level: 3 }.stickiness(wide, wide_groove) == (6 + 1 + 1) * 2500
 }
 
 test "a clod holds against a force that equals its stickiness, and not against one more" {
   var grains = packed_with(clay, 6)
-  clod = Clod.around(grains, :rear_tire, 3, 0)
+  clod = Clod.around(grains, :rear_tire, wide_groove, 3, 0)
   grains.let_go(clod, wide_groove, 35_000, (_, _) => at_rest)
   expect grains.tally().tires == 24
 
@@ -48,14 +49,14 @@ test "a clod holds against a force that equals its stickiness, and not against o
 test "the groove where a tire's sectors begin holds one clod, as the others do" {
   var grains = level_ground([clay, clay])
   for sector in -3..3 { grains.shift(:ground, sector, :rear_tire, sector) }
-  expect Clod.around(grains, :rear_tire, 0, 0).size(grains) == 6
+  expect Clod.around(grains, :rear_tire, slick, 0, 0).size(grains, slick) == 6
 }
 
 test "mud at one end of the fender doesn't hold mud at the other" {
   var grains = level_ground([clay, clay])
   for slot in [0, 95] { grains.shift(:ground, slot, :fender, slot) }
   for slot in [0, 95] {
-    expect Clod.around(grains, :fender, slot, 0).stickiness(grains, slick) == 2500
+    expect Clod.around(grains, :fender, slick, slot, 0).stickiness(grains, slick) == 2500
   }
 }
 
@@ -89,8 +90,8 @@ fn clods_from(grains: Grains, surface: Surface, first: Int) -> List<(Int, Int)> 
   var clods = List<(Int, Int)>()
   for at in first..first + 12 {
     for layer in 0..grains.pile(surface, at).size {
-      clod = Clod.around(grains, surface, at, layer)
-      clods.push((clod.size(grains), clod.stickiness(grains, slick)))
+      clod = Clod.around(grains, surface, slick, at, layer)
+      clods.push((clod.size(grains, slick), clod.stickiness(grains, slick)))
     }
   }
 
@@ -141,9 +142,10 @@ test "on any tooth, what lets go is one lump, with the grain that it broke away 
   for at in 100..112 {
     depth = before.pile(:rear_tire, at).size
     if depth == 0 { continue }
-    layer = rng.below(depth)
+    level = tooth.height_at(at) + rng.below(depth)
     var after = copy before
-    after.let_go(Clod.around(before, :rear_tire, at, layer), tooth, 1_000_000, (_, _) => at_rest)
-    expect is_one_lump(grains_gone(before, after, tooth), (at, tooth.height_at(at) + layer))
+    clod = Clod.around(before, :rear_tire, tooth, at, level)
+    after.let_go(clod, tooth, 1_000_000, (_, _) => at_rest)
+    expect is_one_lump(grains_gone(before, after, tooth), (at, level))
   }
 }

@@ -58,12 +58,11 @@ fn rub(wheel: Wheel, edit grains: Grains, station: Station) {
     bearing = trail.top_grain(now, station.column).soil.bearing
     clod.surface == wheel.surface
       and tooth == wheel.tooth
-      and (every at in clod.first..clod.end { clod.base + tooth.height_at(at) >= tooth.tallest() })
+      and clod.level == tooth.tallest()
       and force == (bearing * F32(clod.end - clod.first)).to_int_clamped()
   }
 
-  base = wheel.tooth.tallest() - wheel.tooth.height_at(station.sector)
-  clod = Clod.around(grains, wheel.surface, station.sector, base)
+  clod = Clod.around(grains, wheel.surface, wheel.tooth, station.sector, wheel.tooth.tallest())
   force = trail.top_grain(grains, station.column).soil.bearing * F32(clod.end - clod.first)
   pull(wheel, edit grains, clod, force, Vec2.zero())
 }
@@ -80,9 +79,11 @@ pub fn shed(wheel: Wheel, edit grains: Grains, edit rng: random.Rng) {
     sector = rng.below(sector_count)
     depth = grains.pile(wheel.surface, sector).size
     if depth == 0 or is_buried(wheel.place_of(sector, depth), grains) { continue }
-    clod = Clod.around(grains, wheel.surface, sector, min(rng.below(depth), rng.below(depth)))
+    level = wheel.tooth.height_at(sector) + min(rng.below(depth), rng.below(depth))
+    clod = Clod.around(grains, wheel.surface, wheel.tooth, sector, level)
     scatter = flight.scatter(edit rng) * (wheel.rim_speed() * 0.07)
-    force = outward_pull(wheel, clod) * F32(clod.size(grains)) + wash(wheel, grains, clod)
+    force =
+      outward_pull(wheel, clod) * F32(clod.size(grains, wheel.tooth)) + wash(wheel, grains, clod)
     pull(wheel, edit grains, clod, force, scatter)
   }
 }
@@ -90,7 +91,8 @@ pub fn shed(wheel: Wheel, edit grains: Grains, edit rng: random.Rng) {
 // Each grain is pulled outward by the spin, and by the part of its weight that points that way.
 // In water, each pile is dragged as well. All of that is measured at the middle of the clod.
 spec fn riding_force(wheel: Wheel, grains: Grains, clod: Clod) -> F32 {
-  middle = wheel.place_of((clod.first + clod.end) / 2, clod.base + 1)
+  sector = (clod.first + clod.end) / 2
+  middle = wheel.place_of(sector, clod.base(wheel.tooth, sector) + 1)
   arm = middle - wheel.hub
   spin = wheel.spin * wheel.spin * arm.length()
   weight = vec2(0, -gravity).dot(arm.normalize_or_zero())
@@ -100,7 +102,7 @@ spec fn riding_force(wheel: Wheel, grains: Grains, clod: Clod) -> F32 {
   is_in_water = F32(floor) <= middle.y < F32(floor + grains.pile(:puddles, column).size)
   drag = wheel.rim_speed().abs() * wash_per_speed * F32(clod.end - clod.first)
 
-  (spin + weight) * F32(clod.size(grains)) + (if is_in_water { drag } else { 0 })
+  (spin + weight) * F32(clod.size(grains, wheel.tooth)) + (if is_in_water { drag } else { 0 })
 }
 
 fn is_buried(place: Vec2, grains: Grains) -> Bool {
@@ -126,7 +128,8 @@ fn wash(wheel: Wheel, grains: Grains, clod: Clod) -> F32 {
 }
 
 fn middle_of(wheel: Wheel, clod: Clod) -> Vec2 {
-  wheel.place_of((clod.first + clod.end) / 2, clod.base + 1)
+  sector = (clod.first + clod.end) / 2
+  wheel.place_of(sector, clod.base(wheel.tooth, sector) + 1)
 }
 
 // A clod that lets go carries on as it was moving, and tumbles.

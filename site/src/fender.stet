@@ -60,14 +60,20 @@ pub fn drip(bike: Bike, edit grains: Grains, edit rng: random.Rng) {
   claim before Grains.let_go(now, clod, tooth, force, _) {
     clod.surface == :fender
       and tooth == slick
-      and force == (gravity * F32(clod.size(now))).to_int_clamped()
+      and force == (gravity * F32(clod.size(now, slick))).to_int_clamped()
   }
 
   slot = rng.below(slot_count)
   depth = grains.pile(:fender, slot).size
   if depth == 0 { return }
-  clod = Clod.around(grains, :fender, slot, rng.below(depth))
-  pull(bike, edit grains, clod, (gravity * F32(clod.size(grains))).to_int_clamped(), Vec2.zero())
+  clod = Clod.around(grains, :fender, slick, slot, rng.below(depth))
+  pull(
+    bike,
+    edit grains,
+    clod,
+    (gravity * F32(clod.size(grains, slick))).to_int_clamped(),
+    Vec2.zero(),
+  )
 }
 
 // She knocks the fender clean between runs.
@@ -75,7 +81,7 @@ pub fn knock_clean(bike: Bike, edit grains: Grains, edit rng: random.Rng) {
   claim before Grains.let_go(_, clod, _, force, _) { clod.surface == :fender and force == knock }
 
   for slot in 0..slot_count {
-    clod = Clod { surface: :fender, first: slot, end: slot + 1, base: 0 }
+    clod = Clod { surface: :fender, first: slot, end: slot + 1, level: 0 }
     pull(bike, edit grains, clod, knock, vec2(-90, 110) + flight.scatter(edit rng) * 28)
   }
 }

@@ -98,8 +98,8 @@ pub fn Grains.let_go(
   claim is_beaten or identical(self, old self)
   claim every index, pile in old @piles {
     @piles[index].size
-      == if is_beaten and clod.meets(index) is not none {
-        min(pile.size, clod.base)
+      == if is_beaten and clod.meets(index) is some(at) {
+        min(pile.size, clod.base(tooth, at))
       } else {
         pile.size
       }
@@ -111,13 +111,13 @@ pub fn Grains.let_go(
     invariant every index, pile in old @piles {
       @piles[index].size
         == if clod.meets(index) is some(done) and done < at {
-          min(pile.size, clod.base)
+          min(pile.size, clod.base(tooth, done))
         } else {
           pile.size
         }
     }
 
-    @strip(clod.surface.index(at), clod.base, layer => launch(at, layer))
+    @strip(clod.surface.index(at), clod.base(tooth, at), layer => launch(at, layer))
   }
 }
 
