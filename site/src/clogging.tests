@@ -107,6 +107,16 @@ test "water drags at each pile of a clod that's under it" {
   }
 }
 
+test "a clod is pulled by its own grains, from where each of them is" {
+  // The grain's middle is 41.5 from the hub, and 41.5 × 7.75² is less than the 2,500 that it holds.
+  expect left_after_shedding(spun(front, 7.75), muddied(dry_clay, 20, [[clay]])) == 1
+
+  // Only the middle pile reaches the water. Its drag of 2,140 and four grains' pull of 1,330 are
+  // far below the 7,500 that the clod holds.
+  dipped = muddied(dry_clay, 19, [[clay], [clay, clay], [clay]], water: 8)
+  expect left_after_shedding(spun(bottom, 0.87, height: 50), dipped) == 4
+}
+
 test "a clod isn't washed where there's no water, even if its middle is in a ridge" {
   var grains = muddied(dry_clay, 18, List.filled(5, [clay]))
   for k in 0..20 { grains.shift(:ground, 300 + k, :ground, 99 + k % 2) }
