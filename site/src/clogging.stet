@@ -7,7 +7,7 @@ import ./grains { Grains }
 import ./patch { Patch, Station, is_sunk_in }
 import ./surface { sector_count }
 import ./trail
-import ./wheel { Wheel }
+import ./wheel { Wheel, casing_radius }
 
 // Mud can build up this far beyond the tips of the knobs.
 const thickest_coat = 2
@@ -72,7 +72,7 @@ pub fn shed(wheel: Wheel, edit grains: Grains, edit rng: random.Rng) {
   claim before Grains.let_go(now, clod, tooth, force, _) {
     clod.surface == wheel.surface
       and tooth == wheel.tooth
-      and force == riding_force(wheel, now, clod).to_int_clamped()
+      and force == riding_force(wheel, now, clod)
   }
 
   for _ in 0..tries {
@@ -88,21 +88,30 @@ pub fn shed(wheel: Wheel, edit grains: Grains, edit rng: random.Rng) {
   }
 }
 
-// Each grain is pulled outward by the spin, and by the part of its weight that points that way.
-// In water, each pile is dragged as well. All of that is measured at the middle of the clod.
-spec fn riding_force(wheel: Wheel, grains: Grains, clod: Clod) -> F32 {
-  sector = (clod.first + clod.end) / 2
-  middle = wheel.place_of(sector, clod.base(wheel.tooth, sector) + 1)
-  arm = middle - wheel.hub
-  spin = wheel.spin * wheel.spin * arm.length()
-  weight = vec2(0, -gravity).dot(arm.normalize_or_zero())
+// Each grain is pulled outward by the spin, and by the part of its weight that points that way. A
+// pile whose outermost grain is in water is dragged as well. Each of those is rounded down.
+spec fn riding_force(wheel: Wheel, grains: Grains, clod: Clod) -> Int {
+  range_list(clod.first, clod.end).sum(sector => force_on_pile(wheel, grains, clod, sector))
+}
 
-  column = trail.column_at(middle.x)
+spec fn force_on_pile(wheel: Wheel, grains: Grains, clod: Clod, sector: Int) -> Int {
+  if not (clod.first <= sector < clod.end) { return 0 }
+  (base, depth) = (clod.base(wheel.tooth, sector), grains.pile(wheel.surface, sector).size)
+  pull = range_list(base, depth).sum(layer => force_on_grain(wheel, sector, layer))
+  if depth <= base { return pull }
+
+  tip = wheel.place_of(sector, depth - 1)
+  column = trail.column_at(tip.x)
   floor = trail.ground_height(grains, column)
-  is_in_water = F32(floor) <= middle.y < F32(floor + grains.pile(:puddles, column).size)
-  drag = wheel.rim_speed().abs() * wash_per_speed * F32(clod.end - clod.first)
+  is_in_water = F32(floor) <= tip.y < F32(floor + grains.pile(:puddles, column).size)
+  pull + (if is_in_water { (wheel.rim_speed().abs() * wash_per_speed).to_int_clamped() } else { 0 })
+}
 
-  (spin + weight) * F32(clod.size(grains, wheel.tooth)) + (if is_in_water { drag } else { 0 })
+spec fn force_on_grain(wheel: Wheel, sector: Int, layer: Int) -> Int {
+  radius = casing_radius + F32(wheel.tooth.height_at(sector) + layer) + 0.5
+  spin = wheel.spin * wheel.spin * radius
+  weight = -gravity * wheel.outward(sector).y
+  (spin + weight).floor().to_int_clamped()
 }
 
 fn is_buried(place: Vec2, grains: Grains) -> Bool {
