@@ -1,6 +1,6 @@
 // How mud gets onto a tire, and off it again.
 import random
-import shading { Vec2, vec2 }
+import shading { Vec2 }
 import ./clod { Clod }
 import ./flight { Flight, gravity }
 import ./grains { Grains }
@@ -64,7 +64,7 @@ fn rub(wheel: Wheel, edit grains: Grains, station: Station) {
 
   clod = Clod.around(grains, wheel.surface, wheel.tooth, station.sector, wheel.tooth.tallest())
   force = trail.top_grain(grains, station.column).soil.bearing * F32(clod.end - clod.first)
-  pull(wheel, edit grains, clod, force, Vec2.zero())
+  pull(wheel, edit grains, clod, force.to_int_clamped(), Vec2.zero())
 }
 
 // Tries some of the clods against the force that it takes to keep them going round.
@@ -82,9 +82,7 @@ pub fn shed(wheel: Wheel, edit grains: Grains, edit rng: random.Rng) {
     level = wheel.tooth.height_at(sector) + min(rng.below(depth), rng.below(depth))
     clod = Clod.around(grains, wheel.surface, wheel.tooth, sector, level)
     scatter = flight.scatter(edit rng) * (wheel.rim_speed() * 0.07)
-    force =
-      outward_pull(wheel, clod) * F32(clod.size(grains, wheel.tooth)) + wash(wheel, grains, clod)
-    pull(wheel, edit grains, clod, force, scatter)
+    pull(wheel, edit grains, clod, force_on(wheel, grains, clod), scatter)
   }
 }
 
@@ -118,34 +116,55 @@ fn is_buried(place: Vec2, grains: Grains) -> Bool {
   place.y < F32(trail.ground_height(grains, trail.column_at(place.x)) + 3)
 }
 
-// The force on each grain of a clod, from the spin and from its own weight.
-fn outward_pull(wheel: Wheel, clod: Clod) -> F32 {
-  arm = middle_of(wheel, clod) - wheel.hub
-  wheel.spin * wheel.spin * arm.length() + vec2(0, -gravity).dot(arm.normalize_or_zero())
+fn force_on(wheel: Wheel, grains: Grains, clod: Clod) -> Int {
+  claim result == riding_force(wheel, grains, clod)
+
+  var force = 0
+  for sector in clod.first..clod.end {
+    invariant force
+      == range_list(clod.first, sector).sum(done => force_on_pile(wheel, grains, clod, done))
+
+    (base, depth) = (clod.base(wheel.tooth, sector), grains.pile(wheel.surface, sector).size)
+    force += outward_pull(wheel, sector, base, depth)
+    if depth > base {
+      force += wash(wheel, grains, wheel.place_of(sector, depth - 1))
+    }
+  }
+
+  force
 }
 
-// Water drags at the face of a clod that's in it.
-fn wash(wheel: Wheel, grains: Grains, clod: Clod) -> F32 {
-  middle = middle_of(wheel, clod)
-  column = trail.column_at(middle.x)
+// The force on these layers of a pile, from the spin and from their own weight.
+fn outward_pull(wheel: Wheel, sector: Int, base: Size, depth: Size) -> Int {
+  claim result == range_list(base, depth).sum(layer => force_on_grain(wheel, sector, layer))
+
+  weight = -gravity * wheel.outward(sector).y
+  var force = 0
+  for layer in base..depth {
+    radius = casing_radius + F32(wheel.tooth.height_at(sector) + layer) + 0.5
+    force += (wheel.spin * wheel.spin * radius + weight).floor().to_int_clamped()
+  }
+
+  force
+}
+
+// Water drags at the face of a pile that's in it.
+fn wash(wheel: Wheel, grains: Grains, face: Vec2) -> Int {
+  column = trail.column_at(face.x)
   (bed, level) = (trail.ground_height(grains, column), trail.water_height(grains, column))
-  if F32(bed) <= middle.y < F32(level) {
-    wheel.rim_speed().abs() * wash_per_speed * F32(clod.end - clod.first)
+  if F32(bed) <= face.y < F32(level) {
+    (wheel.rim_speed().abs() * wash_per_speed).to_int_clamped()
   } else {
     0
   }
 }
 
-fn middle_of(wheel: Wheel, clod: Clod) -> Vec2 {
-  sector = (clod.first + clod.end) / 2
-  wheel.place_of(sector, clod.base(wheel.tooth, sector) + 1)
-}
-
 // A clod that lets go carries on as it was moving, and tumbles.
-fn pull(wheel: Wheel, edit grains: Grains, clod: Clod, force: F32, scatter: Vec2) {
-  center = middle_of(wheel, clod)
+fn pull(wheel: Wheel, edit grains: Grains, clod: Clod, force: Int, scatter: Vec2) {
+  middle = (clod.first + clod.end) / 2
+  center = wheel.place_of(middle, clod.base(wheel.tooth, middle) + 1)
   velocity = wheel.velocity_at(center) + scatter
-  grains.let_go(clod, wheel.tooth, force.to_int_clamped(), (sector, layer) => Flight {
+  grains.let_go(clod, wheel.tooth, force, (sector, layer) => Flight {
     center,
     velocity,
     offset: wheel.place_of(sector, layer) - center,

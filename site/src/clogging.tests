@@ -1,6 +1,6 @@
 // Each force on a clod is set just below its stickiness and just above it, by figures that were
-// worked out by hand. Gravity is 300. The whole clod is taken to be one grain above its base, which
-// on a slick is 42.5 from the hub.
+// worked out by hand. Gravity is 300. The lowest grain on a slick is 41.5 from the hub.
+import shading { vec2 }
 import ./grain { Grain }
 import ./grains { clay }
 import ./patch { shaped_ground, wheel_on }
@@ -45,27 +45,27 @@ fn spun(facing_down: Int, spin: F32, tooth: Tooth = slick, height: F32 = 100) ->
 }
 
 test "at the side of the wheel, spin alone throws a clod" {
-  // One grain of clay holds 2,500, and 42.5 × 7.670² is the same.
+  // One grain of clay holds 2,500, and 41.5 × 7.762² is the same.
   grains = muddied(dry_clay, 20, [[clay]])
   for side in [front, back] {
-    expect left_after_shedding(spun(side, 7.66), grains) == 1
-    expect left_after_shedding(spun(side, 7.68), grains) == 0
+    expect left_after_shedding(spun(side, 7.75), grains) == 1
+    expect left_after_shedding(spun(side, 7.77), grains) == 0
   }
 
-  expect left_after_shedding(spun(front, -7.66), grains) == 1
-  expect left_after_shedding(spun(front, -7.68), grains) == 0
+  expect left_after_shedding(spun(front, -7.75), grains) == 1
+  expect left_after_shedding(spun(front, -7.77), grains) == 0
 }
 
 test "a clod's weight pulls it off at the bottom of the wheel, and holds it on at the top" {
   grains = muddied(dry_clay, 20, [[clay]])
 
-  // 42.5 × 7.195² is 2,500 - 300.
-  expect left_after_shedding(spun(bottom, 7.19), grains) == 1
-  expect left_after_shedding(spun(bottom, 7.20), grains) == 0
+  // 41.5 × 7.281² is 2,500 - 300.
+  expect left_after_shedding(spun(bottom, 7.28), grains) == 1
+  expect left_after_shedding(spun(bottom, 7.29), grains) == 0
 
-  // 42.5 × 8.117² is 2,500 + 300.
-  expect left_after_shedding(spun(top, 8.11), grains) == 1
-  expect left_after_shedding(spun(top, 8.12), grains) == 0
+  // 41.5 × 8.214² is 2,500 + 300.
+  expect left_after_shedding(spun(top, 8.21), grains) == 1
+  expect left_after_shedding(spun(top, 8.22), grains) == 0
 }
 
 test "on a wheel at rest, a grain falls only if it weighs more than it sticks" {
@@ -78,37 +78,37 @@ test "on a wheel at rest, a grain falls only if it weighs more than it sticks" {
 
 test "every grain of a clod pulls, and the walls of its groove help to hold it" {
   // Twelve grains have three faces on the floor and eight on the walls, which hold 27,500. That's
-  // 12 × (42.5 × 6.846² + 300).
+  // 12 × (43 × 6.806² + 300), since they're 43 from the hub on average.
   groove = Tooth { heights: [4, 4, 4, 4, 4, 0, 0, 0, 4, 4, 4, 4, 4, 4] }
   grains = muddied(dry_clay, 19, List.filled(3, List.filled(4, clay)))
-  expect left_after_shedding(spun(bottom, 6.84, groove), grains) == 12
-  expect left_after_shedding(spun(bottom, 6.85, groove), grains) == 0
+  expect left_after_shedding(spun(bottom, 6.80, groove), grains) == 12
+  expect left_after_shedding(spun(bottom, 6.81, groove), grains) == 0
 }
 
 test "mud on the tip of a knob is further out, and goes sooner" {
-  // 48.5 × 6.735² is 2,500 - 300.
+  // 47.5 × 6.806² is 2,500 - 300.
   grains = muddied(dry_clay, 20, [[clay]])
-  expect left_after_shedding(spun(bottom, 6.73, blocks), grains) == 1
-  expect left_after_shedding(spun(bottom, 6.74, blocks), grains) == 0
+  expect left_after_shedding(spun(bottom, 6.80, blocks), grains) == 1
+  expect left_after_shedding(spun(bottom, 6.81, blocks), grains) == 0
 }
 
 test "water drags at each pile of a clod that's under it" {
-  // The drag is 60 for each unit of the rim's speed, so 60 × 41 × 0.881 + 42.5 × 0.881² + 300 is
-  // 2,500. The middle of the clod is 7.5 above the ground.
+  // The drag is 60 for each unit of the rim's speed, so 60 × 41 × 0.881 + 41.5 × 0.881² + 300 is
+  // 2,500. Its grains are 8.5 above the ground.
   for width in [1, 3] {
     piles: List<List<Grain>> = List.filled(width, [clay])
-    deep = muddied(dry_clay, 20 - width / 2, piles, water: 8)
+    deep = muddied(dry_clay, 20 - width / 2, piles, water: 9)
     expect left_after_shedding(spun(bottom, 0.88, height: 50), deep) == width
     expect left_after_shedding(spun(bottom, 0.883, height: 50), deep) == 0
     expect left_after_shedding(spun(bottom, -0.883, height: 50), deep) == 0
 
-    shallow = muddied(dry_clay, 20 - width / 2, piles, water: 7)
-    expect left_after_shedding(spun(bottom, 7.19, height: 50), shallow) == width
+    shallow = muddied(dry_clay, 20 - width / 2, piles, water: 8)
+    expect left_after_shedding(spun(bottom, 7.28, height: 50), shallow) == width
   }
 }
 
 test "a clod is pulled by its own grains, from where each of them is" {
-  // The grain's middle is 41.5 from the hub, and 41.5 × 7.75² is less than the 2,500 that it holds.
+  // 41.5 × 7.75² is less than the 2,500 that it holds.
   expect left_after_shedding(spun(front, 7.75), muddied(dry_clay, 20, [[clay]])) == 1
 
   // Only the middle pile reaches the water. Its drag of 2,140 and four grains' pull of 1,330 are
@@ -117,7 +117,7 @@ test "a clod is pulled by its own grains, from where each of them is" {
   expect left_after_shedding(spun(bottom, 0.87, height: 50), dipped) == 4
 }
 
-test "a clod isn't washed where there's no water, even if its middle is in a ridge" {
+test "a clod isn't washed where there's no water, even if it's in a ridge" {
   var grains = muddied(dry_clay, 18, List.filled(5, [clay]))
   for k in 0..20 { grains.shift(:ground, 300 + k, :ground, 99 + k % 2) }
   expect left_after_shedding(spun(bottom, 5, height: 50), grains) == 5

@@ -87,14 +87,14 @@ fn falling_with_clod() -> World {
 }
 
 test "as she pedals, a clod holds just below the speed that beats it, and goes just above it" {
-  // Each grain holds 2,500. At the bottom of the wheel that's 300 + 42.5 × 7.195², where the rim's
-  // speed is 295 and the throttle is 0.59.
+  // Each grain holds 2,500. At the bottom of the wheel that's 300 + 41.5 × 7.281², where the rim's
+  // speed is 298.5 and the throttle is 0.597.
   var world = falling_with_clod()
-  ride(edit world, 0.588, 5)
+  ride(edit world, 0.595, 5)
   expect world.grains.tally().tires == 7
 
   world = falling_with_clod()
-  ride(edit world, 0.595, 5)
+  ride(edit world, 0.602, 5)
   expect world.grains.tally().tires == 0
 }
 
@@ -109,7 +109,7 @@ test "as she speeds up along the trail, a clod stays in its groove until it's be
       throttle += 0.0002
       world.step(throttle)
       wheel = world.bike.rear
-      pull = 42.5 * wheel.spin * wheel.spin - 300 * wheel.outward(14).y
+      pull = 41.5 * wheel.spin * wheel.spin - 300 * wheel.outward(14).y
       if pull > 2500 { steps_beaten += 1 }
     }
 
