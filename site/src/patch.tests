@@ -98,6 +98,24 @@ test "a ridge that reaches into a groove isn't touched until it meets the casing
   expect contacts_of(wheel_on(0, spike, 57.3), grains).size == 1
 }
 
+// A thin knob points 34.7 degrees ahead of straight down, and so it slants across column 124. Its
+// side is 35.3 below the hub there, and the casing is 32.9 below it.
+fn contacts_beside_knob(height: F32, muddy_sectors: [Int] = []) -> List<Contact> {
+  var grains = shaped_ground(clay, column => if column == 124 { 30 } else { 0 })
+  for sector in muddy_sectors { grains.shift(:ground, 300 + sector, :rear_tire, sector) }
+  spike = Tooth { heights: [7, 0, 0, 0, 0, 0, 0, 0, 0, 0, 0, 0, 0, 0] }
+  contacts_of(wheel_on(27, spike, height), grains)
+}
+
+test "a ridge is touched by the side of a knob that slants over it" {
+  expect contacts_beside_knob(65.4).is_empty()
+  expect contacts_beside_knob(65.2).size == 1
+}
+
+test "the side of a knob is clean, even if there's mud in the groove beside it" {
+  expect contacts_beside_knob(62, muddy_sectors: [1, 2, 3, 4]).map(it => it.is_muddy) == [false]
+}
+
 // How far a column of the ground is from the nearest rubber or mud. This goes around the tire, as
 // the picture does, where the patch goes along the ground.
 fn clearance(wheel: Wheel, grains: Grains, column: Int) -> F32 {
