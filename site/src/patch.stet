@@ -45,8 +45,10 @@ pub type Patch { pub readonly stations: List<Station> }
 
 // It ends `ahead` columns in front of the hub, which saves work for a caller that wants its back.
 pub fn Patch.under(wheel: Wheel, grains: Grains, ahead: Size = half_width) -> Patch {
-  claim every station in result.stations {
-    if station.depth > 0 { is_sunk_in(wheel, grains, station.column) }
+  claim result.stations.size == half_width + 1 + ahead
+  claim every k, station in result.stations {
+    station.column == trail.column_at(wheel.hub.x) - half_width + k
+      and (station.depth > 0) == is_sunk_in(wheel, grains, station.column)
   }
 
   (first, radius) = (trail.column_at(wheel.hub.x) - half_width, wheel.radius())
