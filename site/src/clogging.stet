@@ -26,8 +26,8 @@ const wash_per_speed: F32 = 60
 // that stands proud of the knobs.
 pub fn press(wheel: Wheel, edit grains: Grains, seconds: F32, edit rng: random.Rng) {
   claim never uses Grains.let_go except [rub]
-  claim before rub(rubbed, _, station) {
-    identical(rubbed, wheel) and is_sunk_in(wheel, old grains, station.column)
+  claim before rub(rubbed, _, column, _) {
+    identical(rubbed, wheel) and is_sunk_in(wheel, old grains, column)
   }
 
   turned = wheel.rim_speed().abs() * seconds
@@ -37,9 +37,10 @@ pub fn press(wheel: Wheel, edit grains: Grains, seconds: F32, edit rng: random.R
     if rng.chance(turned * stickiness * cling(wheel, grains, station)) {
       grains.shift(:ground, station.column, wheel.surface, station.sector)
     } else if station.depth > 0
-        and station.outline > wheel.tooth.tallest()
+        and station.touch is some(touch)
+        and touch.level > wheel.tooth.tallest()
         and rng.chance(turned * 0.05) {
-      rub(wheel, edit grains, station)
+      rub(wheel, edit grains, station.column, touch.sector)
     }
   }
 }
@@ -52,18 +53,18 @@ fn cling(wheel: Wheel, grains: Grains, station: Station) -> F32 {
   if station.outline < wheel.tooth.tallest() + thickest_coat { cling_on_tip } else { 0 }
 }
 
-fn rub(wheel: Wheel, edit grains: Grains, station: Station) {
+fn rub(wheel: Wheel, edit grains: Grains, column: Int, sector: Int) {
   // Only mud that stands above the knobs is rubbed. It gets the soil's bearing for each pile.
   claim before Grains.let_go(now, clod, tooth, force, _) {
-    bearing = trail.top_grain(now, station.column).soil.bearing
+    bearing = trail.top_grain(now, column).soil.bearing
     clod.surface == wheel.surface
       and tooth == wheel.tooth
       and clod.level == tooth.tallest()
       and force == (bearing * F32(clod.end - clod.first)).to_int_clamped()
   }
 
-  clod = Clod.around(grains, wheel.surface, wheel.tooth, station.sector, wheel.tooth.tallest())
-  force = trail.top_grain(grains, station.column).soil.bearing * F32(clod.end - clod.first)
+  clod = Clod.around(grains, wheel.surface, wheel.tooth, sector, wheel.tooth.tallest())
+  force = trail.top_grain(grains, column).soil.bearing * F32(clod.end - clod.first)
   pull(wheel, edit grains, clod, force.to_int_clamped(), Vec2.zero())
 }
 

@@ -3,6 +3,7 @@
 import shading { Vec2, vec2 }
 import ./grains { Grains }
 import ./grip { Contact }
+import ./surface { sector_count }
 import ./trail
 import ./wheel { Wheel, casing_radius }
 
@@ -36,9 +37,20 @@ pub proof fn spin_makes_no_touch(wheel: Wheel, spin: F32, grains: Grains) {
   claim is_off_the_ground(Wheel { ..wheel, spin }, grains) == is_off_the_ground(wheel, grains)
 }
 
-// The bottom of the tire over one column. `outline` is how far it stands out from the casing, and
-// `depth` is how far it's below the ground, which is negative where there's a gap.
-pub data Station { column: Int, sector: Int, outline: Int, outward: Vec2, depth: F32 }
+// The outermost rubber or mud that's sunk in a column. Its `level` is measured from the casing.
+pub data Touch { sector: Int, level: Size }
+
+// The bottom of the tire over one column. Its `sector` is the one there at the tips of the knobs,
+// and `outline` is how far that stands out from the casing. `depth` is how far the tire is below
+// the ground, which is negative where there's a gap.
+pub data Station {
+  column: Int,
+  sector: Int,
+  outline: Int,
+  outward: Vec2,
+  depth: F32,
+  touch: Touch?,
+}
 
 // The stations run from the back of the wheel to its front.
 pub type Patch { pub readonly stations: List<Station> }
@@ -52,29 +64,53 @@ pub fn Patch.under(wheel: Wheel, grains: Grains, ahead: Size = half_width) -> Pa
   }
 
   (first, radius) = (trail.column_at(wheel.hub.x) - half_width, wheel.radius())
+  reach = wheel.tallest_outline(grains)
   stations = List.filled_by(half_width + 1 + ahead, k => {
     column = first + k
     across = F32(column) + 0.5 - wheel.hub.x
     outward = vec2(across, -(radius * radius - across * across).sqrt()) / radius
     sector = wheel.sector_toward(outward)
     outline = wheel.outline(grains, sector)
-    Station { column, sector, outline, outward, depth: depth_in(wheel, grains, column, outline) }
+    touch = touch_in(wheel, grains, column, reach)
+    depth = if touch is some(it) {
+      circle_depth(wheel, grains, column, it.level)
+    } else {
+      gap_over(wheel, grains, column, outline)
+    }
+
+    Station { column, sector, outline, outward, depth, touch }
   })
 
   Patch { stations }
 }
 
-// How far the tire is sunk into a column. Away from the hub, a column slants across several
-// sectors, so the `outline` of one of them is only where the search for rubber or mud begins.
-fn depth_in(wheel: Wheel, grains: Grains, column: Int, outline: Int) -> F32 {
-  claim if result > 0 { is_sunk_in(wheel, grains, column) }
+// Away from the hub, a column slants across several sectors, so every level has to be tried.
+fn touch_in(wheel: Wheel, grains: Grains, column: Int, reach: Size) -> Touch? {
+  proved require every sector in 0..sector_count { wheel.outline(grains, sector) <= reach }
+  claim (result is not none) == is_sunk_in(wheel, grains, column)
+  claim if result is some(touch) { circle_depth(wheel, grains, column, touch.level) > 0 }
 
-  for level in reverse 1..=outline {
-    depth = circle_depth(wheel, grains, column, level)
-    if depth <= 0 or is_solid(wheel, grains, column, level) { return depth }
+  ground = F32(trail.ground_height(grains, column))
+  for level in reverse 0..=reach {
+    point = crossing(wheel, column, level)
+    if not (wheel.hub.y + point.y < ground) { continue }
+    sector = wheel.sector_toward(point)
+    if level <= wheel.outline(grains, sector) { return Touch { sector, level } }
   }
 
-  circle_depth(wheel, grains, column, 0)
+  none
+}
+
+// The depth of a column that isn't touched, from the lowest of this `outline` that's clear of it.
+fn gap_over(wheel: Wheel, grains: Grains, column: Int, outline: Int) -> F32 {
+  claim result <= 0
+
+  for level in reverse 0..=outline {
+    depth = circle_depth(wheel, grains, column, level)
+    if depth <= 0 { return depth }
+  }
+
+  0
 }
 
 // Where the middle of a column meets the circle that's `level` grains outside the casing. It's
@@ -86,11 +122,6 @@ fn crossing(wheel: Wheel, column: Int, level: Int) -> Vec2 {
 
 fn circle_depth(wheel: Wheel, grains: Grains, column: Int, level: Int) -> F32 {
   F32(trail.ground_height(grains, column)) - (wheel.hub.y + crossing(wheel, column, level).y)
-}
-
-// Whether the rubber or the mud on it reaches out to that crossing.
-fn is_solid(wheel: Wheel, grains: Grains, column: Int, level: Int) -> Bool {
-  wheel.outline(grains, wheel.sector_toward(crossing(wheel, column, level))) >= level
 }
 
 // `support` is the sum of the contacts' loads, each of which points at the hub.
@@ -110,8 +141,8 @@ pub fn Patch.footing(self, wheel: Wheel, grains: Grains, slip: F32) -> Footing {
     footing.contacts.push(Contact {
       grain: trail.top_grain(grains, station.column),
       load: load.to_int_clamped(0, 1_000_000),
-      bite: @bite(wheel, k, if slip >= 0 { k - 1 } else { k + 1 }),
-      is_muddy: not grains.pile(wheel.surface, station.sector).is_empty(),
+      bite: @bite(wheel, grains, k, if slip >= 0 { k - 1 } else { k + 1 }),
+      is_muddy: station.touch is some(touch) and touch.level > wheel.tooth.height_at(touch.sector),
     })
   }
 
@@ -130,10 +161,10 @@ fn Station.load(self, wheel: Wheel, grains: Grains) -> F32 {
 
 // How many grains of the ground stand against the rubber's edge between a station and the next. A
 // clogged groove has no edge. The first grain of an edge counts for nothing, so nor does a ramp.
-fn Patch.bite(self, wheel: Wheel, at: Int, beside: Int) -> Size {
+fn Patch.bite(self, wheel: Wheel, grains: Grains, at: Int, beside: Int) -> Size {
   next = @stations.get(beside) else return 0
   edge = wheel.tooth.height_at(@stations[at].sector) - next.outline
-  buried = F32(edge) + min(next.depth, 0)
+  buried = F32(edge) + min(circle_depth(wheel, grains, next.column, next.outline), 0)
   (buried - 0.5).to_int_clamped(0, max(edge - 1, 0))
 }
 

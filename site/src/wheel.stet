@@ -30,6 +30,14 @@ pub fn Wheel.outline(self, grains: Grains, sector: Int) -> Int {
   @tooth.height_at(sector) + grains.pile(@surface, sector).size
 }
 
+pub fn Wheel.tallest_outline(self, grains: Grains) -> Size {
+  claim every sector in 0..sector_count { @outline(grains, sector) <= result }
+
+  var tallest = 0
+  for sector in 0..sector_count { tallest = max(tallest, @outline(grains, sector)) }
+  tallest
+}
+
 pub fn Wheel.outward(self, sector: Int) -> Vec2 {
   direction(-(F32(sector) + 0.5) * sector_angle - @angle)
 }
