@@ -1,6 +1,7 @@
 import math
 import ./bike { held_up }
 import ./clogging { dry_clay, muddied }
+import ./grain { Grain }
 import ./grains { clay }
 import ./patch { random_tooth }
 import ./surface { sector_count }
@@ -190,6 +191,24 @@ test "grains that are in the air at the end of a lap stay with the bike" {
   _ = ride_to_end(edit world, 0.8)
   expect world.grains.air.size > 200
   expect world.grains.air.all(it => (it.flight.position().x - trailhead).abs() < 600)
+}
+
+// She stands at x with a caked fender. The trail is dust, so no new mud can stick to it.
+fn caked_on_dust(x: F32) -> World {
+  var world = World(1, blocks)
+  var ground = List.filled(column_count, List.filled(trail.soil_depth, dry_clay))
+  for column in 0..384 { ground[column].push(clay) }
+  world.grains = Grains(ground, List.filled(column_count, List<Grain>()))
+  for column in 0..384 { world.grains.shift(:ground, column, :fender, column) }
+  world.bike = Bike(world.grains, blocks, x)
+  world
+}
+
+test "the mud that's knocked off at the end of a lap doesn't fall back on the fender" {
+  var world = caked_on_dust(5100)
+  expect ride_to_end(edit world, 0.8).spatter.size == 384
+  ride(edit world, 0.5, 2)
+  expect world.grains.tally().fender == 0
 }
 
 test "a scoop grips with its square edge, and is no good back to front" {
