@@ -193,11 +193,12 @@ test "grains that are in the air at the end of a lap stay with the bike" {
   expect world.grains.air.all(it => (it.flight.position().x - trailhead).abs() < 600)
 }
 
-// She stands at x with a caked fender. The trail is dust, so no new mud can stick to it.
+// She stands at x with a caked fender. The trail is dust, so no new mud can stick to it, apart from
+// one damp grain on each column from 384 to 399.
 fn caked_on_dust(x: F32) -> World {
   var world = World(1, blocks)
   var ground = List.filled(column_count, List.filled(trail.soil_depth, dry_clay))
-  for column in 0..384 { ground[column].push(clay) }
+  for column in 0..400 { ground[column].push(clay) }
   world.grains = Grains(ground, List.filled(column_count, List<Grain>()))
   for column in 0..384 { world.grains.shift(:ground, column, :fender, column) }
   world.bike = Bike(world.grains, blocks, x)
@@ -208,6 +209,28 @@ test "the mud that's knocked off at the end of a lap doesn't fall back on the fe
   var world = caked_on_dust(5100)
   expect ride_to_end(edit world, 0.8).spatter.size == 384
   ride(edit world, 0.5, 2)
+  expect world.grains.tally().fender == 0
+}
+
+type Percent = Int where 0 <= it <= 100
+
+test "however a run ends, none of its mud is on the next run's fender" (
+  ending: Ending,
+  before: Percent,
+  after: Percent,
+) {
+  set_time_limit(4m)
+  var world = caked_on_dust(trailhead + (if ending == :finished { trail.length - 500 } else { 0 }))
+  ride(edit world, F32(before) / 100, 1)
+
+  // Some of the run's mud is still in the air above her.
+  for k in 0..16 {
+    center = world.bike.rear.hub + vec2(F32(k - 8) * 20, 150)
+    world.grains.kick(:ground, 384 + k, Flight { center, velocity: world.bike.rear.velocity })
+  }
+
+  world.end_run(ending)
+  ride(edit world, F32(after) / 100, 2)
   expect world.grains.tally().fender == 0
 }
 
