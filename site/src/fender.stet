@@ -86,7 +86,7 @@ pub fn knock_clean(bike: Bike, edit grains: Grains, edit rng: random.Rng) {
   }
 }
 
-// The grains leave from just outside the fender, so that it doesn't catch them again at once.
+// A drip leaves from just under the fender, so that it isn't caught again, and a knock from on top.
 fn pull(bike: Bike, edit grains: Grains, clod: Clod, force: Int, kick: Vec2) {
   grains.let_go(clod, slick, force, (slot, layer) => {
     angle = mix(first_angle, last_angle, F32(slot) / F32(slot_count))

@@ -117,7 +117,17 @@ pub fn World.end_run(edit self, ending: Ending) {
   @records.truncate(most_records)
   @run = Run { number: @run.number + 1 }
   fender.knock_clean(@bike, edit @grains, edit @rng)
+  @wave_aside()
   if ending == :finished { @ride_on() } else { @walk_back() }
+}
+
+// What's in the air belongs to the run that's over, so it mustn't come down on the clean fender.
+fn World.wave_aside(edit self) {
+  claim keeps_every_soil(old @grains, @grains)
+
+  for number in 0..@grains.air.size {
+    @grains.steer(number, Flight { ..@grains.air[number].flight, is_aside: true })
+  }
 }
 
 // The grains in the air go back a lap with her.

@@ -230,8 +230,15 @@ test "however a run ends, none of its mud is on the next run's fender" (
   }
 
   world.end_run(ending)
-  ride(edit world, F32(after) / 100, 2)
-  expect world.grains.tally().fender == 0
+
+  // Only the bike and the air move, since a tire may fairly throw that mud again once it has
+  // landed.
+  for _ in 0..3 * 360 {
+    world.bike.step(edit world.grains, F32(after) / 100, 1.0 / 360.0)
+    air.fly(edit world.grains, world.bike, 1.0 / 360.0, edit world.rng)
+  }
+
+  expect world.grains.tally().fender == 0 and world.grains.air.is_empty()
 }
 
 test "a scoop grips with its square edge, and is no good back to front" {
