@@ -255,6 +255,12 @@ test "a slick bogs down on the clay climb, and she starts again from the trailhe
   expect world.bike.rear.hub.x == trailhead and world.run == Run { number: 2 }
 }
 
+test "on key 1 she bogs down in the first clay, and is brought back" {
+  var world = World(1, slick)
+  record = ride_to_end(edit world, 1.0 / 9.0)
+  expect record.ending == :bogged and record.share < 0.1
+}
+
 test "after ten hard laps, the trail is still much as it was laid" {
   set_time_limit(120s)
   var world = World(1, blocks)
