@@ -261,6 +261,22 @@ test "on key 1 she bogs down in the first clay, and is brought back" {
   expect record.ending == :bogged and record.share < 0.1
 }
 
+test "at any throttle, five seconds of pedaling either gets her somewhere or ends the run" (
+  throttle: Percent,
+) {
+  var world = World(1, slick), furthest: F32 = 0
+
+  // She starts from rest on the clay climb.
+  world.bike = Bike(world.grains, slick, 3700)
+  for _ in 0..5 * 60 + 2 {
+    world.step(F32(throttle) / 100)
+    furthest = max(furthest, world.bike.rear.hub.x - 3700)
+  }
+
+  expect world.records.map(it => it.ending)
+    == (if throttle > 0 and furthest <= 25 { [:bogged] } else { [] })
+}
+
 test "after ten hard laps, the trail is still much as it was laid" {
   set_time_limit(120s)
   var world = World(1, blocks)
