@@ -64,7 +64,7 @@ pub fn World.step(edit self, throttle: F32) {
   @rider.step(@bike, throttle, step_seconds)
   @move_mud()
   @tend_trail()
-  if @run.advance(@distance(), throttle > 0.15, step_seconds) is some(ending) { @end_run(ending) }
+  if @run.advance(@distance(), throttle > 0, step_seconds) is some(ending) { @end_run(ending) }
 }
 
 fn World.move_mud(edit self) {
