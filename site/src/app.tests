@@ -286,6 +286,19 @@ test "each run leaves its fender on the rack, newest first" {
   expect page.tab.count(css(".rack li")) == 2
 }
 
+test "choosing the next tooth and then Restart leaves the old tooth with its fender" {
+  tab = Viewing(has_gpu: false).tab
+  wait(2s)
+  tab.click("Slick")
+  wait(500ms)
+  tab.click("Restart")
+  wait(100ms)
+
+  // This is the top of a block, which is six grains tall.
+  expect tab.attribute(css(".rack polygon"), "points") is some(corners)
+    and corners.contains("5,3 6,3")
+}
+
 test "she's told why when a slick bogs down" {
   set_time_limit(8m)
   tab = Viewing(has_gpu: false).tab
