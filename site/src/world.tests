@@ -295,6 +295,24 @@ test "after ten hard laps, the trail is still much as it was laid" {
 type Ninths = Int where 0 <= it <= 9
 type Move = pedal(Ninths) | fit(Tooth) | restart
 
+test "a record has the tooth that she rode for longest in that run" (
+  runs: [[(Bool, Ninths); 4]; 2],
+) {
+  var world = World(1, blocks)
+  for stints in runs {
+    for (is_slick, steps) in stints {
+      world.fit(if is_slick { slick } else { blocks })
+      for _ in 0..steps { world.step(0.5) }
+    }
+
+    world.end_run(:abandoned)
+    lead = stints.sum(((is_slick, steps)) => if is_slick { steps } else { -steps })
+    if lead != 0 {
+      expect world.records[0].tooth == (if lead > 0 { slick } else { blocks })
+    }
+  }
+}
+
 test "whatever she carves and however she rides, the bike stays upright on the trail" (
   moves: [Move; 5],
 ) {
