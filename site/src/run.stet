@@ -7,8 +7,9 @@ import ./trail
 const patience: F32 = 5
 const headway: F32 = 25
 
-// `reached` is how far she had come when she last made headway.
-pub data Run { number: Int, seconds: F32 = 0, reached: F32 = 0, struggling: F32 = 0 }
+// `reached` is how far she had come when she last made headway. `wear` is how many seconds she has
+// ridden on each tooth.
+pub data Run { number: Int, seconds: F32 = 0, reached: F32 = 0, struggling: F32 = 0, wear: Map<Tooth, F32> = Map() }
 
 pub type Ending = finished | bogged | abandoned
 
@@ -34,6 +35,18 @@ pub fn Run.advance(edit self, distance: F32, is_pedaling: Bool, seconds: F32) ->
   }
 
   if @struggling > patience { :bogged } else { none }
+}
+
+pub fn Run.wear_down(edit self, tooth: Tooth, seconds: F32) { @wear.get_or_insert(tooth, 0) += seconds }
+
+// The tooth that she has ridden for longest, unless she has yet to set off.
+pub fn Run.main_tooth(self) -> Tooth? {
+  var main: Tooth? = none, longest: F32 = 0
+  for tooth, seconds in @wear {
+    if seconds > longest { (main, longest) = (tooth, seconds) }
+  }
+
+  main
 }
 
 test "resting isn't being bogged down, but pedaling on the spot is" {

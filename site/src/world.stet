@@ -64,6 +64,7 @@ pub fn World.step(edit self, throttle: F32) {
   @rider.step(@bike, throttle, step_seconds)
   @move_mud()
   @tend_trail()
+  @run.wear_down(@bike.rear.tooth, step_seconds)
   if @run.advance(@distance(), throttle > 0, step_seconds) is some(ending) { @end_run(ending) }
 }
 
@@ -110,7 +111,7 @@ pub fn World.end_run(edit self, ending: Ending) {
     ending,
     seconds: @run.seconds,
     share: @share_ridden(),
-    tooth: @bike.rear.tooth,
+    tooth: @run.main_tooth() else @bike.rear.tooth,
     spatter: fender.spatter(@grains),
   })
 
