@@ -231,6 +231,27 @@ test "the pointer and the number keys work the throttle" {
   expect page.tab.is_visible("Throttle 0%")
 }
 
+fn throttle_shown(tab: BrowserTab) -> Text {
+  wait(100ms)
+  tab.texts(css(".setting strong"))[0]
+}
+
+test "letting go of one key, or of one finger, leaves the throttle to the other" {
+  tab = Viewing(has_gpu: false).tab
+  tab.key_down("3")
+  tab.key_down("9")
+  expect throttle_shown(tab) == "Throttle 100%"
+  tab.key_up("9")
+  expect throttle_shown(tab) == "Throttle 33%"
+  tab.key_up("3")
+
+  tab.finger_down(css("canvas"), 450.0, 380.0)
+  tab.finger_down(css("canvas"), 90.0, 380.0, finger: 2)
+  expect throttle_shown(tab) == "Throttle 10%"
+  tab.finger_up(2)
+  expect throttle_shown(tab) == "Throttle 50%"
+}
+
 test "a browser with no GPU is told so" {
   expect Viewing(has_gpu: false).tab.is_visible("This page needs WebGPU to show the ride.")
 }
