@@ -1,3 +1,4 @@
+import random
 import shading { Vec2, vec2 }
 import test_tabs { BrowserTab, TestColor, css, open_blank_tab, wait }
 import ./fender
@@ -250,6 +251,39 @@ test "letting go of one key, or of one finger, leaves the throttle to the other"
   expect throttle_shown(tab) == "Throttle 10%"
   tab.finger_up(2)
   expect throttle_shown(tab) == "Throttle 50%"
+}
+
+// Some ways to hold the throttle. A finger is `x` pixels across a window that's 900 wide.
+table Lever   | key: Str | finger: Int | x: F64 | shown: Str {
+  key_two     | "2"      | 0           | 0.0    | "22%"
+  key_five    | "5"      | 0           | 0.0    | "56%"
+  key_eight   | "8"      | 0           | 0.0    | "89%"
+  left_thumb  | ""       | 1           | 90.0   | "10%"
+  right_thumb | ""       | 2           | 630.0  | "70%"
+}
+
+fn Lever.set(self, tab: BrowserTab, is_down: Bool) {
+  match (@finger > 0, is_down) {
+    (true, true) => tab.finger_down(css("canvas"), @x, 380.0, finger: @finger)
+    (true, false) => tab.finger_up(@finger)
+    (false, true) => tab.key_down(@key)
+    (false, false) => tab.key_up(@key)
+  }
+}
+
+test "with keys and fingers going up and down in any order, the newest that's down rules" {
+  set_time_limit(2m)
+  tab = Viewing(has_gpu: false).tab
+  var rng = random.new(1), down = List<Lever>()
+  for _ in 0..60 {
+    lever = Lever.all[rng.below(Lever.all.size)]
+    lever.set(tab, not down.has(lever))
+    if down.has(lever) { down.retain(it => it != lever) } else { down.push(lever) }
+
+    // A key that repeats hasn't been pressed anew.
+    if down.first_where(it => it.finger == 0) is some(held) { tab.key_repeat(held.key) }
+    expect throttle_shown(tab) == "Throttle {down.last()?.shown else "0%"}"
+  }
 }
 
 test "a browser with no GPU is told so" {
