@@ -8,6 +8,7 @@ import ./clogging
 import ./draw/scene
 import ./fender
 import ./grains { Grains }
+import ./hand { Hand }
 import ./outing { Outing }
 import ./panels/gauges { GrainCount, Readings, Throttle }
 import ./panels/logbook { Progress, Rack }
@@ -36,8 +37,7 @@ claim never uses fender.knock_clean except [World.end_run]
 var screen: HTMLCanvasElement? = none
 var has_gpu: Bool? = none
 
-// Where the throttle is being held, from 0 to 1.
-var hand: F32? = none
+var hand = Hand()
 var carved = tooth.blocks
 var is_close = false
 var starts_over = false
@@ -72,7 +72,7 @@ task play {
     outing.world.fit(@carved)
     if replace(edit @starts_over, false) { outing.world.end_run(:abandoned) }
     while unspent >= step_seconds {
-      outing.step(@hand, @is_close)
+      outing.step(@hand.throttle(), @is_close)
       unspent -= step_seconds
     }
 
@@ -101,22 +101,12 @@ fn report(outing: Outing) {
 task release_on_leaving {
   loop {
     await Window.wait_for(["blur"])
-    @hand = none
+    @hand = Hand()
   }
 }
 
-// The keys 1 to 9 hold the throttle at that many ninths.
-fn throttle_for(key: Str) -> F32? {
-  digit = try key.to_int()
-  if digit >= 1 { F32(digit) / 9 } else { none }
-}
-
 view Page() {
-  <main
-    class="dark"
-    on.keydown={if throttle_for(event.key) is some(throttle) { @hand = throttle }}
-    on.keyup={if throttle_for(event.key) == @hand { @hand = none }}
-  >
+  <main class="dark" on.keydown={@hand.key_down(event)} on.keyup={@hand.key_up(event)}>
     <Trail/>
     <header class="panel">
       <h1>"Tread in Wet Clay"</h1>
@@ -152,23 +142,16 @@ view Page() {
   </main>
 }
 
+fn throttle_at(event: PointerEvent) -> F32 { F32(event.x / max(event.width, 1.0)).clamp(0, 1) }
+
 view Trail() {
-  var is_pressed = false
-
-  fn hold(event: PointerEvent) {
-    @is_pressed = true
-    @hand = F32(event.x / max(event.width, 1.0)).clamp(0, 1)
-  }
-
-  fn release() { (@is_pressed, @hand) = (false, none) }
-
   <canvas
     role="img"
     aria-label="A mountain biker on a trail of clay, gravel and puddles. Hold the pointer down, or a key from 1 to 9, to work the throttle."
     on.mount={@screen = element}
-    on.pointerdown={if event.button == 0 { hold(event) }}
-    on.pointermove={if @is_pressed { hold(event) }}
-    on.pointerup={release()}
-    on.pointercancel={release()}
+    on.pointerdown={if event.button == 0 { @hand.press(:pointer(event.id), throttle_at(event)) }}
+    on.pointermove={@hand.slide(:pointer(event.id), throttle_at(event))}
+    on.pointerup={@hand.release(:pointer(event.id))}
+    on.pointercancel={@hand.release(:pointer(event.id))}
   ></canvas>
 }

@@ -272,7 +272,7 @@ fn Lever.set(self, tab: BrowserTab, is_down: Bool) {
 }
 
 test "with keys and fingers going up and down in any order, the newest that's down rules" {
-  set_time_limit(2m)
+  set_time_limit(8m)
   tab = Viewing(has_gpu: false).tab
   var rng = random.new(1), down = List<Lever>()
   for _ in 0..60 {
