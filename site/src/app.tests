@@ -310,6 +310,13 @@ test "a tooth that's drawn on the workbench appears all around the tire" {
   }
 }
 
+test "a right click on the workbench doesn't cut the tooth" {
+  tab = Viewing(has_gpu: false).tab
+  tab.point_at(css(".carving"), 12.5, 8.0)
+  tab.right_click(css(".carving"))
+  expect tab.attribute("Block", "aria-pressed") == "true"
+}
+
 test "the arrow keys carve the tooth too" {
   tab = Viewing(has_gpu: false).tab
   expect tab.attribute("Block", "aria-pressed") == "true"
