@@ -317,6 +317,29 @@ test "a right click on the workbench doesn't cut the tooth" {
   expect tab.attribute("Block", "aria-pressed") == "true"
 }
 
+test "whatever a second finger does during a stroke, the tooth is what the first one drew" {
+  set_time_limit(8m)
+  (tab, bench) = (Viewing(has_gpu: false).tab, css(".carving"))
+  for moves in 0..=2 {
+    tab.click("Slick")
+    tab.finger_down(bench, 5.5, 2.0)
+    tab.finger_down(bench, 17.5, 4.0, finger: 2)
+    if moves >= 1 { tab.finger_move(bench, 14.5, 6.0, finger: 2) }
+    if moves >= 2 { tab.finger_up(2) }
+    tab.finger_move(bench, 8.5, 2.0)
+    tab.finger_up()
+    if moves < 2 { tab.finger_up(2) }
+    expect tooth_shown(tab) == [7, 7, 7, 7, 0, 0, 0, 0, 0, 0, 0, 0, 0, 0]
+  }
+}
+
+// The outline has a corner on the casing at each end, and two corners for each sector.
+fn tooth_shown(tab: BrowserTab) -> List<Int> {
+  points = tab.attribute(css(".tooth"), "points") else panic("the tooth has an outline")
+  depths = points.split(' ').list().filter_map(corner => corner.cut(',').1?.to_int())
+  List.filled_by(tooth.tooth_width, k => 9 - depths[1 + 2 * k])
+}
+
 test "the arrow keys carve the tooth too" {
   tab = Viewing(has_gpu: false).tab
   expect tab.attribute("Block", "aria-pressed") == "true"
