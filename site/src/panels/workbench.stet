@@ -31,9 +31,11 @@ pub view Workbench(edit carved: Tooth) {
   </div>
 }
 
+// The pointer that's carving, and where it last was.
+data Knife { pointer: Int, at: tooth.Cut }
+
 view Carving(edit carved: Tooth) {
-  // This is where the knife last was, while it's held down.
-  var knife: tooth.Cut? = none
+  var knife: Knife? = none
   var cursor = tooth_width / 2
 
   fn cut(event: PointerEvent) {
@@ -44,8 +46,12 @@ view Carving(edit carved: Tooth) {
       height: y.round().to_int_clamped(0, tallest_knob),
     }
 
-    @carved.carve(@knife else to, to)
-    @knife = to
+    @carved.carve(@knife?.at else to, to)
+    @knife = Knife { pointer: event.id, at: to }
+  }
+
+  fn lift(event: PointerEvent) {
+    if @knife?.pointer == event.id { @knife = none }
   }
 
   fn nudge(change: Int) {
@@ -63,10 +69,10 @@ view Carving(edit carved: Tooth) {
     role="application"
     tabindex="0"
     aria-label="The tooth. Drag to draw its outline, or use the arrow keys."
-    on.pointerdown={cut(event)}
-    on.pointermove={if @knife is not none { cut(event) }}
-    on.pointerup={@knife = none}
-    on.pointercancel={@knife = none}
+    on.pointerdown={if event.button == 0 and @knife is none { cut(event) }}
+    on.pointermove={if @knife?.pointer == event.id { cut(event) }}
+    on.pointerup={lift(event)}
+    on.pointercancel={lift(event)}
     on.keydown.left.prevent={@cursor = (@cursor - 1).floor_mod(tooth_width)}
     on.keydown.right.prevent={@cursor = (@cursor + 1).floor_mod(tooth_width)}
     on.keydown.up.prevent={nudge(1)}
