@@ -351,6 +351,14 @@ test "the arrow keys carve the tooth too" {
     and corners.contains("11,9 11,7 12,7 12,9")
 }
 
+test "a tooth that she has carved is still there after a reload" {
+  tab = Viewing(has_gpu: false).tab
+  tab.click("Slick")
+  for key in ["up", "up"] { tab.press_in(css(".carving"), key) }
+  tab.reload()
+  expect tooth_shown(tab) == [0, 0, 0, 0, 0, 0, 0, 2, 0, 0, 0, 0, 0, 0]
+}
+
 test "each run leaves its fender on the rack, newest first" {
   set_time_limit(8m)
   var page = Viewing(has_gpu: false)
