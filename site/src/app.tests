@@ -359,6 +359,50 @@ test "a tooth that she has carved is still there after a reload" {
   expect tooth_shown(tab) == [0, 0, 0, 0, 0, 0, 0, 2, 0, 0, 0, 0, 0, 0]
 }
 
+type Errand = raise | lower | next_sector | pick_slick | pick_block | pick_mine | reload | restart
+
+test "only carving changes her own tooth, and she can always go back to it" (errands: [Errand; 8]) {
+  set_time_limit(8m)
+  tab = test_tabs.open_tab("/")
+  tab.set_frame_rate(1)
+  var fitted = copy tooth.blocks, own: tooth.Tooth? = none, cursor = 7
+  for errand in errands[..] + [Errand.pick_mine] {
+    match errand {
+      :raise | :lower => {
+        tab.press_in(css(".carving"), if errand == :raise { "up" } else { "down" })
+        height = fitted.heights[cursor] + (if errand == :raise { 1 } else { -1 })
+        if 0 <= height <= 7 {
+          fitted.heights[cursor] = height
+          own = fitted
+        }
+      }
+      :next_sector => {
+        tab.press_in(css(".carving"), "right")
+        cursor = (cursor + 1) % 14
+      }
+      :pick_slick => {
+        tab.click("Slick")
+        fitted = tooth.slick
+      }
+      :pick_block => {
+        tab.click("Block")
+        fitted = tooth.blocks
+      }
+      :pick_mine => if own is some(mine) {
+        tab.click("Mine")
+        fitted = mine
+      }
+      :reload => {
+        tab.reload()
+        cursor = 7
+      }
+      :restart => tab.click("Restart")
+    }
+
+    expect tooth_shown(tab) == fitted.heights
+  }
+}
+
 test "each run leaves its fender on the rack, newest first" {
   set_time_limit(8m)
   var page = Viewing(has_gpu: false)
