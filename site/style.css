@@ -73,7 +73,8 @@ header .segmented button { flex: 1; padding-inline: 0; }
   :root { --font-size: 13px; --edge: 8px; }
   header.panel { width: calc(100% - 182px); padding: 8px; }
   header p { font-size: 12px; }
-  header .segmented button { font-size: 11px; }
+  header .segmented { flex-wrap: wrap; }
+  header .segmented button { flex-basis: 30%; font-size: 11px; }
   h1 { font-size: 16px; }
   aside.panel { width: 160px; padding: 8px; }
   aside .row { flex-wrap: wrap; }

@@ -14,7 +14,6 @@ import ./panels/gauges { GrainCount, Readings, Throttle }
 import ./panels/logbook { Progress, Rack }
 import ./panels/workbench { Workbench }
 import ./run { Record }
-import ./tooth
 import ./world { World, step_seconds }
 
 // Grains are only made when a world begins.
@@ -38,7 +37,6 @@ var screen: HTMLCanvasElement? = none
 var has_gpu: Bool? = none
 
 var hand = Hand()
-var carved = tooth.blocks
 var is_close = false
 var starts_over = false
 var readings: Readings? = none
@@ -61,7 +59,7 @@ task find_gpu {
 task play {
   run while @screen is some(canvas)
 
-  var outing = Outing(@carved)
+  var outing = Outing(workbench.carved)
   var last_frame = await Window.next_frame(), unspent = step_seconds / 4
   loop {
     now = await Window.next_frame()
@@ -69,7 +67,7 @@ task play {
     // Steps are all the same length. A hidden tab gets no frames, so the gap is limited.
     unspent = min(unspent + F32(now - last_frame) / 1000, 4.25 * step_seconds)
     last_frame = now
-    outing.world.fit(@carved)
+    outing.world.fit(workbench.carved)
     if replace(edit @starts_over, false) { outing.world.end_run(:abandoned) }
     while unspent >= step_seconds {
       outing.step(@hand.throttle(), @is_close)
@@ -111,7 +109,7 @@ view Page() {
     <header class="panel">
       <h1>"Tread in Wet Clay"</h1>
       <p>"Draw one tooth. It repeats around the tire."</p>
-      <Workbench carved={edit @carved}/>
+      <Workbench/>
     </header>
     <aside class="panel">
       if @readings is some(readings) {

@@ -4,6 +4,7 @@ import test_tabs { BrowserTab, TestColor, css, open_blank_tab, wait }
 import ./fender
 import ./grain { Soil }
 import ./grains { Grains }
+import ./tooth
 import ./trail
 
 with test_tabs
@@ -359,14 +360,28 @@ test "a tooth that she has carved is still there after a reload" {
   expect tooth_shown(tab) == [0, 0, 0, 0, 0, 0, 0, 2, 0, 0, 0, 0, 0, 0]
 }
 
+test "she can still carve if what was saved is damaged, or there's no room to save" {
+  tab = open_blank_tab()
+  tab.store(:local, "bench", `{"fitted":{"heights":[99,0,0,0,0,0,0,0,0,0,0,0,0,0]}}`)
+  tab.visit("/")
+  expect tooth_shown(tab) == tooth.blocks.heights
+
+  tab.set_storage_full(true)
+  tab.click("Slick")
+  tab.press_in(css(".carving"), "up")
+  expect tooth_shown(tab) == [0, 0, 0, 0, 0, 0, 0, 1, 0, 0, 0, 0, 0, 0]
+}
+
 type Errand = raise | lower | next_sector | pick_slick | pick_block | pick_mine | reload | restart
 
-test "only carving changes her own tooth, and she can always go back to it" (errands: [Errand; 8]) {
+test "only carving changes her own tooth, and she can always go back to it" {
   set_time_limit(8m)
+  var rng = random.new(1)
+  errands = List.filled_by(200, _ => Errand.all[rng.below(Errand.all.size)])
   tab = test_tabs.open_tab("/")
   tab.set_frame_rate(1)
   var fitted = copy tooth.blocks, own: tooth.Tooth? = none, cursor = 7
-  for errand in errands[..] + [Errand.pick_mine] {
+  for errand in errands + [Errand.pick_mine] {
     match errand {
       :raise | :lower => {
         tab.press_in(css(".carving"), if errand == :raise { "up" } else { "down" })

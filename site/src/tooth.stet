@@ -1,4 +1,5 @@
 // One tooth of the tread, which is repeated all the way around both tires.
+import json { Json }
 import ./surface { sector_count }
 
 pub const tooth_width = 14
@@ -7,6 +8,7 @@ pub type KnobHeight = Int where 0 <= it <= tallest_knob
 
 // How far the rubber stands out from the casing at each sector, in grains.
 pub data Tooth { heights: [KnobHeight; tooth_width] }
+Tooth is Json
 
 pub const slick = Tooth { heights: [0; tooth_width] }
 

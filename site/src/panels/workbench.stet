@@ -1,4 +1,6 @@
 // Where the tooth is carved. It's drawn as it looks on top of the wheel, between its neighbors.
+import storage
+import ../bench { Bench }
 import ../tooth { Tooth, tallest_knob, tooth_width }
 
 // The drawing is measured in grains. It shows this much of each neighbor, and of the casing.
@@ -16,25 +18,31 @@ table Pattern | label: Str | tooth: Tooth {
   slick       | "Slick"    | tooth.slick
 }
 
-pub view Workbench(edit carved: Tooth) {
-  <Carving carved={edit @carved}/>
+live saved = storage.slot("bench", Bench {})
+pub live carved = @saved.value.fitted
+
+pub view Workbench() {
+  <Carving/>
   <div class="segmented" role="group" aria-label="Patterns to start from">
     for pattern in Pattern.all {
-      <button
-        class="small"
-        aria-pressed={@carved == pattern.tooth}
-        on.click={@carved = pattern.tooth}
-      >
-        {pattern.label}
-      </button>
+      <Choice label={pattern.label} choice={pattern.tooth}/>
+    }
+    if @saved.value.own is some(own) {
+      <Choice label="Mine" choice={own}/>
     }
   </div>
+}
+
+view Choice(label: Str, choice: Tooth) {
+  <button class="small" aria-pressed={@carved == choice} on.click={@saved.change(it => it.fitted = choice)}>
+    {label}
+  </button>
 }
 
 // The pointer that's carving, and where it last was.
 data Knife { pointer: Int, at: tooth.Cut }
 
-view Carving(edit carved: Tooth) {
+view Carving() {
   var knife: Knife? = none
   var cursor = tooth_width / 2
 
@@ -46,7 +54,8 @@ view Carving(edit carved: Tooth) {
       height: y.round().to_int_clamped(0, tallest_knob),
     }
 
-    @carved.carve(@knife?.at else to, to)
+    from = @knife?.at else to
+    @saved.change(it => it.carve(from, to))
     @knife = Knife { pointer: event.id, at: to }
   }
 
@@ -60,7 +69,7 @@ view Carving(edit carved: Tooth) {
       height: (@carved.height_at(@cursor) + change).clamp(0, tallest_knob),
     }
 
-    @carved.carve(to, to)
+    @saved.change(it => it.carve(to, to))
   }
 
   <svg
