@@ -438,6 +438,34 @@ test "each run leaves its fender on the rack, newest first" {
   expect page.tab.count(css(".rack li")) == 2
 }
 
+fn tab_with_full_rack() -> BrowserTab {
+  tab = Viewing(has_gpu: false).tab
+  for _ in 0..4 {
+    tab.click("Restart")
+    wait(100ms)
+  }
+
+  tab
+}
+
+// Whether the record in this place, counting from 1, is wholly inside the rack and the window.
+fn shows_record(tab: BrowserTab, place: Int) -> Bool {
+  selector = css(".rack li:nth-child({place})")
+  if not tab.is_visible(selector) { return false }
+  (card, rack) = (tab.bounding_box(selector), tab.bounding_box(css(".rack")))
+  card.x >= max(rack.x, 0.0) - 1.0
+    and card.x + card.width <= rack.x + rack.width + 1.0
+    and card.y >= rack.y
+    and card.y + card.height <= rack.y + rack.height
+}
+
+test "on a phone, the oldest record can be scrolled into view" {
+  tab = tab_with_full_rack()
+  tab.resize(390, 800)
+  tab.scroll_by(css(".rack"), -1000.0, 0.0)
+  expect shows_record(tab, 4)
+}
+
 test "choosing the next tooth and then Restart leaves the old tooth with its fender" {
   tab = Viewing(has_gpu: false).tab
   wait(2s)
