@@ -466,6 +466,25 @@ test "on a phone, the oldest record can be scrolled into view" {
   expect shows_record(tab, 4)
 }
 
+test "in a window of any shape, the wheel reaches the oldest record, and the keys the newest" {
+  set_time_limit(8m)
+  tab = tab_with_full_rack()
+  tab.set_frame_rate(4)
+  for (width, height) in [
+    (1440, 900), (1240, 700), (1100, 700), (640, 800), (360, 700), (1440, 380),
+  ] {
+    tab.resize(width, height)
+    if not shows_record(tab, 4) { tab.scroll_by(css(".rack"), -1000.0, 0.0) }
+    expect shows_record(tab, 4)
+
+    for _ in 0..15 {
+      if not shows_record(tab, 1) { tab.press_in(css(".rack"), "right") }
+    }
+
+    expect shows_record(tab, 1)
+  }
+}
+
 test "choosing the next tooth and then Restart leaves the old tooth with its fender" {
   tab = Viewing(has_gpu: false).tab
   wait(2s)
