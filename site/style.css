@@ -49,10 +49,11 @@ header .segmented button { flex: 1; padding-inline: 0; }
 
 /* The logbook */
 .rack {
-  position: fixed; left: 42%; right: var(--edge); bottom: 44px; height: 80px; margin: 0; padding: 0;
-  display: flex; flex-flow: row-reverse wrap; gap: 8px; overflow: hidden; list-style: none; pointer-events: none;
+  position: fixed; right: var(--edge); bottom: 44px; max-width: calc(58% - var(--edge)); margin: 0; padding: 0;
+  display: flex; flex-direction: row-reverse; gap: 8px; overflow-x: auto; scrollbar-width: thin; list-style: none;
+  pointer-events: none;
 }
-.rack li { position: relative; width: 168px; height: 80px; margin: 0; border-radius: 10px; background: rgb(22 38 40 / 0.9); }
+.rack li { position: relative; flex: none; width: 168px; height: 80px; margin: 0; border-radius: 10px; background: rgb(22 38 40 / 0.9); }
 .rack li > * { position: absolute; right: 10px; line-height: 1.2; }
 .rack .fender { left: 6px; top: 5px; width: 112px; }
 .rack .fender path { fill: none; stroke: var(--cream); stroke-linecap: round; }
@@ -69,6 +70,11 @@ header .segmented button { flex: 1; padding-inline: 0; }
 .progress .water { fill: #86c3c8; }
 .toasts { --toasts-inset: auto auto 60px var(--edge); }
 
+/* A press goes through the rack to the throttle, unless the rack needs it for scrolling. */
+@media (max-width: 1230px), (max-height: 520px) {
+  .rack { pointer-events: auto; }
+}
+
 @media (max-width: 620px) {
   :root { --font-size: 13px; --edge: 8px; }
   header.panel { width: calc(100% - 182px); padding: 8px; }
@@ -78,7 +84,7 @@ header .segmented button { flex: 1; padding-inline: 0; }
   h1 { font-size: 16px; }
   aside.panel { width: 160px; padding: 8px; }
   aside .row { flex-wrap: wrap; }
-  .rack { left: var(--edge); bottom: 60px; }
+  .rack { max-width: calc(100% - 2 * var(--edge)); bottom: 60px; }
   .toasts { --toasts-inset: auto auto 148px var(--edge); }
   .throttle { height: 52px; flex-direction: column; align-items: start; justify-content: center; }
 }
@@ -86,10 +92,10 @@ header .segmented button { flex: 1; padding-inline: 0; }
 @media (max-height: 520px) {
   :root { --font-size: 12px; --edge: 8px; }
   header.panel { width: 210px; padding: 8px; }
-  header p, .rack li:nth-child(n + 2) { display: none; }
+  header p { display: none; }
   h1 { margin-bottom: 4px; font-size: 15px; }
   aside.panel { width: 200px; padding: 8px; }
   .progress svg { display: none; }
-  .rack { bottom: 28px; }
+  .rack { bottom: 28px; max-width: 200px; }
   .throttle { height: 24px; }
 }
