@@ -4,6 +4,7 @@ import shading { vec2 }
 import ./grain { Grain }
 import ./grains { clay }
 import ./patch { shaped_ground, wheel_on }
+import ./roost
 import ./surface { column_count }
 import ./tooth { Tooth, blocks, slick }
 
@@ -164,4 +165,25 @@ test "rubbing the tip of a knob leaves the mud at the bottom of the next groove"
   square = Tooth { heights: [0, 0, 0, 0, 6, 6, 6, 0, 0, 0, 0, 0, 0, 0] }
   grains = muddied(dry_clay, 20, clay_coat([1, 1, 1, 1]))
   expect left_after_rubbing(spun(20, 5, square, height: 47.5), grains) == 3
+}
+
+test "a tire that spins just clear of the ground takes nothing from it" {
+  var grains = muddied(clay, 0, []), rng = random.new(1)
+  for _ in 0..200 {
+    press(spun(bottom, 9, height: 43), edit grains, 1.0 / 60.0, edit rng)
+  }
+
+  expect grains.tally().tires == 0
+
+  for _ in 0..200 {
+    roost.throw(spun(bottom, 9, height: 41.5), edit grains, 1.0 / 60.0, edit rng)
+  }
+
+  expect grains.tally().air == 0
+
+  for _ in 0..200 {
+    roost.throw(spun(bottom, 9, height: 40.5), edit grains, 1.0 / 60.0, edit rng)
+  }
+
+  expect grains.tally().air > 0
 }
