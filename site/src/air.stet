@@ -18,7 +18,8 @@ pub fn fly(edit grains: Grains, bike: Bike, seconds: F32, edit rng: random.Rng) 
     var flying = copy grains.air[number]
     flying.flight.advance(seconds)
     grains.steer(number, flying.flight)
-    if fender.is_in_line(flying.grain) and not flying.flight.is_aside
+    if fender.is_in_line(flying.grain)
+        and not flying.flight.is_aside
         and fender.slot_at(bike, flying.flight.position()) is some(slot) {
       meet_fender(edit grains, number, slot, bike)
     } else {

@@ -8,7 +8,13 @@ const air_drag: F32 = 0.25
 
 // The grains of a clod share a `center`, a `velocity` and a `spin`, so they tumble as one lump.
 // A grain that `is_aside` is flying to one side of the bike, where it can't meet the fender.
-pub data Flight { center: Vec2, velocity: Vec2, offset: Vec2 = Vec2.zero(), spin: F32 = 0, is_aside: Bool = false }
+pub data Flight {
+  center: Vec2,
+  velocity: Vec2,
+  offset: Vec2 = Vec2.zero(),
+  spin: F32 = 0,
+  is_aside: Bool = false,
+}
 
 pub fn Flight.position(self) -> Vec2 { @center + @offset }
 

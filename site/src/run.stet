@@ -9,7 +9,13 @@ const headway: F32 = 25
 
 // `reached` is how far she had come when she last made headway. `wear` is how many seconds she has
 // ridden on each tooth.
-pub data Run { number: Int, seconds: F32 = 0, reached: F32 = 0, struggling: F32 = 0, wear: Map<Tooth, F32> = Map() }
+pub data Run {
+  number: Int,
+  seconds: F32 = 0,
+  reached: F32 = 0,
+  struggling: F32 = 0,
+  wear: Map<Tooth, F32> = Map(),
+}
 
 pub type Ending = finished | bogged | abandoned
 
@@ -37,7 +43,9 @@ pub fn Run.advance(edit self, distance: F32, is_pedaling: Bool, seconds: F32) ->
   if @struggling > patience { :bogged } else { none }
 }
 
-pub fn Run.wear_down(edit self, tooth: Tooth, seconds: F32) { @wear.get_or_insert(tooth, 0) += seconds }
+pub fn Run.wear_down(edit self, tooth: Tooth, seconds: F32) {
+  @wear.get_or_insert(tooth, 0) += seconds
+}
 
 // The tooth that she has ridden for longest, unless she has yet to set off.
 pub fn Run.main_tooth(self) -> Tooth? {

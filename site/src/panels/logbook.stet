@@ -20,7 +20,11 @@ pub fn verdict(record: Record) -> Text {
 }
 
 pub view Rack(records: [Record]) {
-  <ol class="rack" tabindex={if records.size > 1 { 0 } else { -1 }} aria-label="The fenders from the latest runs">
+  <ol
+    class="rack"
+    tabindex={if records.size > 1 { 0 } else { -1 }}
+    aria-label="The fenders from the latest runs"
+  >
     for record in records {
       <li>
         <Fender spatter={record.spatter}/>

@@ -34,7 +34,11 @@ pub view Workbench() {
 }
 
 view Choice(label: Str, choice: Tooth) {
-  <button class="small" aria-pressed={@carved == choice} on.click={@saved.change(it => it.fitted = choice)}>
+  <button
+    class="small"
+    aria-pressed={@carved == choice}
+    on.click={@saved.change(it => it.fitted = choice)}
+  >
     {label}
   </button>
 }
