@@ -4,7 +4,7 @@ import shading { Vec2 }
 import ./clod { Clod }
 import ./flight { Flight, gravity }
 import ./grains { Grains }
-import ./patch { Patch, Station, is_sunk_in }
+import ./patch { Patch, Station, is_off_the_ground, is_sunk_in }
 import ./surface { sector_count }
 import ./trail
 import ./wheel { Wheel, casing_radius }
@@ -25,6 +25,7 @@ const wash_per_speed: F32 = 60
 // Damp grains that are pressed against the tire may come up with it. Firm ground rubs off any mud
 // that stands proud of the knobs.
 pub fn press(wheel: Wheel, edit grains: Grains, seconds: F32, edit rng: random.Rng) {
+  claim if is_off_the_ground(wheel, old grains) { identical(grains, old grains) }
   claim never uses Grains.let_go except [rub]
   claim before rub(rubbed, _, column, _) {
     identical(rubbed, wheel) and is_sunk_in(wheel, old grains, column)

@@ -4,7 +4,7 @@ import shading { vec2 }
 import ./bike
 import ./flight { Flight }
 import ./grains { Grains }
-import ./patch { Patch }
+import ./patch { Patch, is_off_the_ground }
 import ./trail
 import ./wheel { Wheel }
 
@@ -14,6 +14,8 @@ const slip_rate: F32 = 0.055
 const roll_rate: F32 = 0.007
 
 pub fn throw(wheel: Wheel, edit grains: Grains, seconds: F32, edit rng: random.Rng) {
+  claim if is_off_the_ground(wheel, old grains) { identical(grains, old grains) }
+
   slip = max(wheel.rim_speed() - wheel.velocity.length() - bike.spinning_slip, 0)
   for station in Patch.under(wheel, grains, ahead: 0).stations {
     if station.depth < -1 or station.outward.x > 0 { continue }
