@@ -31,8 +31,11 @@ pub fn press(wheel: Wheel, edit grains: Grains, seconds: F32, edit rng: random.R
     identical(rubbed, wheel) and is_sunk_in(wheel, old grains, column)
   }
 
+  patch = Patch.under(wheel, grains, ahead: 2)
+  if not patch.is_touching() { return }
+
   turned = wheel.rim_speed().abs() * seconds
-  for station in Patch.under(wheel, grains, ahead: 2).stations {
+  for station in patch.stations {
     if station.depth < -2.5 or not (-0.25 < station.outward.x < 0.05) { continue }
     stickiness = F32(trail.top_grain(grains, station.column).stickiness())
     if rng.chance(turned * stickiness * cling(wheel, grains, station)) {

@@ -124,6 +124,8 @@ fn circle_depth(wheel: Wheel, grains: Grains, column: Int, level: Int) -> F32 {
   F32(trail.ground_height(grains, column)) - (wheel.hub.y + crossing(wheel, column, level).y)
 }
 
+pub fn Patch.is_touching(self) -> Bool { @stations.any(it => it.depth > 0) }
+
 // `support` is the sum of the contacts' loads, each of which points at the hub.
 pub data Footing { contacts: List<Contact> = [], support: Vec2 = Vec2.zero() }
 

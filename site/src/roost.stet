@@ -16,8 +16,11 @@ const roll_rate: F32 = 0.007
 pub fn throw(wheel: Wheel, edit grains: Grains, seconds: F32, edit rng: random.Rng) {
   claim if is_off_the_ground(wheel, old grains) { identical(grains, old grains) }
 
+  patch = Patch.under(wheel, grains, ahead: 0)
+  if not patch.is_touching() { return }
+
   slip = max(wheel.rim_speed() - wheel.velocity.length() - bike.spinning_slip, 0)
-  for station in Patch.under(wheel, grains, ahead: 0).stations {
+  for station in patch.stations {
     if station.depth < -1 or station.outward.x > 0 { continue }
     is_loose = trail.top_grain(grains, station.column).soil == :gravel
     rate = slip * slip_rate + (if is_loose { wheel.rim_speed().abs() * roll_rate } else { 0 })
