@@ -116,6 +116,13 @@ test "the side of a knob is clean, even if there's mud in the groove beside it" 
   expect contacts_beside_knob(62, muddy_sectors: [1, 2, 3, 4]).map(it => it.is_muddy) == [false]
 }
 
+test "ground that only grazes the side of a knob gives it nothing to bite on" {
+  // The knob's tip is 0.8 deep in column 127, and its side is 0.3 deep in column 126.
+  grains = shaped_ground(clay, column => if 126 <= column <= 127 { 30 } else { 0 })
+  spike = Tooth { heights: [7, 0, 0, 0, 0, 0, 0, 0, 0, 0, 0, 0, 0, 0] }
+  expect contacts_of(wheel_on(27, spike, 68.5), grains, slip: 10).map(it => it.bite) == [0, 0]
+}
+
 // How far a column of the ground is from the nearest rubber or mud. This goes around the tire, as
 // the picture does, where the patch goes along the ground.
 fn clearance(wheel: Wheel, grains: Grains, column: Int) -> F32 {
