@@ -4,7 +4,7 @@ import shading { vec2 }
 import ./bike { Bike }
 import ./fender
 import ./flight { Flight }
-import ./grains { Flying, Grains }
+import ./grains { Flying, Grains, keeps_every_soil }
 import ./trail
 
 // Gravel that comes down faster than this bounces.
@@ -13,6 +13,8 @@ const bouncing_speed: F32 = 110
 const sinking = vec2(0, -25)
 
 pub fn fly(edit grains: Grains, bike: Bike, seconds: F32, edit rng: random.Rng) {
+  claim keeps_every_soil(old grains, grains)
+
   // A grain that lands gives its number to the last one, which has already had its turn.
   for number in reverse 0..grains.air.size {
     var flying = copy grains.air[number]

@@ -3,7 +3,7 @@ import random
 import shading { Vec2 }
 import ./clod { Clod }
 import ./flight { Flight, gravity }
-import ./grains { Grains }
+import ./grains { Grains, keeps_every_soil }
 import ./patch { Patch, Station, is_off_the_ground, is_sunk_in }
 import ./surface { sector_count }
 import ./trail
@@ -25,6 +25,7 @@ const wash_per_speed: F32 = 60
 // Damp grains that are pressed against the tire may come up with it. Firm ground rubs off any mud
 // that stands proud of the knobs.
 pub fn press(wheel: Wheel, edit grains: Grains, seconds: F32, edit rng: random.Rng) {
+  claim keeps_every_soil(old grains, grains)
   claim if is_off_the_ground(wheel, old grains) { identical(grains, old grains) }
   claim never uses Grains.let_go except [rub]
   claim before rub(rubbed, _, column, _) {
@@ -74,6 +75,7 @@ fn rub(wheel: Wheel, edit grains: Grains, column: Int, sector: Int) {
 
 // Tries some of the clods against the force that it takes to keep them going round.
 pub fn shed(wheel: Wheel, edit grains: Grains, edit rng: random.Rng) {
+  claim keeps_every_soil(old grains, grains)
   claim before Grains.let_go(now, clod, tooth, force, _) {
     clod.surface == wheel.surface
       and tooth == wheel.tooth

@@ -5,7 +5,7 @@ import ./bike { Bike }
 import ./clod { Clod }
 import ./flight { Flight, gravity }
 import ./grain { Grain }
-import ./grains { Grains }
+import ./grains { Grains, keeps_every_soil }
 import ./surface { slot_count }
 import ./tooth { slick }
 
@@ -57,6 +57,7 @@ pub fn spatter(grains: Grains) -> List<Splat> {
 
 // Tries one clod against its own weight, which is enough to bring down most gravel.
 pub fn drip(bike: Bike, edit grains: Grains, edit rng: random.Rng) {
+  claim keeps_every_soil(old grains, grains)
   claim before Grains.let_go(now, clod, tooth, force, _) {
     clod.surface == :fender
       and tooth == slick

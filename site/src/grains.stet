@@ -107,7 +107,6 @@ pub fn Grains.let_go(
 
   if force <= clod.stickiness(self, tooth) { return }
   for at in clod.first..clod.end {
-    invariant keeps_every_soil(old self, self)
     invariant every index, pile in old @piles {
       @piles[index].size
         == if clod.meets(index) is some(done) and done < at {

@@ -3,7 +3,7 @@ import random
 import shading { vec2 }
 import ./bike
 import ./flight { Flight }
-import ./grains { Grains }
+import ./grains { Grains, keeps_every_soil }
 import ./patch { Patch, is_off_the_ground }
 import ./trail
 import ./wheel { Wheel }
@@ -14,6 +14,7 @@ const slip_rate: F32 = 0.055
 const roll_rate: F32 = 0.007
 
 pub fn throw(wheel: Wheel, edit grains: Grains, seconds: F32, edit rng: random.Rng) {
+  claim keeps_every_soil(old grains, grains)
   claim if is_off_the_ground(wheel, old grains) { identical(grains, old grains) }
 
   patch = Patch.under(wheel, grains, ahead: 0)

@@ -2,7 +2,7 @@
 import random
 import shading { vec2 }
 import ./flight { Flight }
-import ./grains { Grains }
+import ./grains { Grains, keeps_every_soil }
 import ./surface { column_count }
 import ./trail
 import ./wheel { Wheel }
@@ -75,6 +75,8 @@ const spray_rate: F32 = 0.045
 
 // A tire parts the water in front of it, and drags some up behind it.
 pub fn splash(wheel: Wheel, edit grains: Grains, seconds: F32, edit rng: random.Rng) {
+  claim keeps_every_soil(old grains, grains)
+
   hub_column = trail.column_at(wheel.hub.x)
   for column in hub_column - 36..=hub_column + 36 {
     at = vec2(F32(column) + 0.5, F32(trail.water_height(grains, column)) + 0.5)
