@@ -52,6 +52,17 @@ pub fn Grains.can_spare(self, surface: TrailSurface, at: Int) -> Bool {
 // Moves the top grain of a pile on the trail to any other pile, if it can be spared.
 pub fn Grains.shift(edit self, from: TrailSurface, at: Int, onto: Surface, to: Int) {
   claim keeps_every_soil(old self, self) and keeps_stuck_grains(old self, self)
+  claim every index, pile in old @piles {
+    @piles[index].size
+      == pile.size
+        + (if old @can_spare(from, at) {
+          Int(index == onto.index(to)) - Int(index == from.index(at))
+        } else {
+          0
+        })
+  }
+
+  claim if old @can_spare(from, at) { @pile(onto, to).last() == old @pile(from, at).last() }
 
   if not @can_spare(from, at) { return }
   grain = @piles[from.index(at)].pop() else panic("a pile that can spare a grain has one")
@@ -61,6 +72,11 @@ pub fn Grains.shift(edit self, from: TrailSurface, at: Int, onto: Surface, to: I
 // Throws the top grain of a pile on the trail into the air, if it can be spared.
 pub fn Grains.kick(edit self, from: TrailSurface, at: Int, flight: Flight) {
   claim keeps_every_soil(old self, self) and keeps_stuck_grains(old self, self)
+  claim every index, pile in old @piles {
+    @piles[index].size == pile.size - Int(old @can_spare(from, at) and index == from.index(at))
+  }
+
+  claim if old @can_spare(from, at) { @air.last()?.grain == old @pile(from, at).last() }
 
   if not @can_spare(from, at) { return }
   grain = @piles[from.index(at)].pop() else panic("a pile that can spare a grain has one")
@@ -71,6 +87,11 @@ pub fn Grains.kick(edit self, from: TrailSurface, at: Int, flight: Flight) {
 pub fn Grains.land(edit self, number: Size, onto: Surface, at: Int) {
   require number < @air.size
   claim keeps_every_soil(old self, self) and keeps_stuck_grains(old self, self)
+  claim every index, pile in old @piles {
+    @piles[index].size == pile.size + Int(index == onto.index(at))
+  }
+
+  claim @pile(onto, at).last() == old @air[number].grain
 
   @piles[onto.index(at)].push(@air.swap_remove(number).grain)
 }
