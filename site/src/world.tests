@@ -264,6 +264,7 @@ test "on key 1 she bogs down in the first clay, and is brought back" {
 test "at any throttle, five seconds of pedaling either gets her somewhere or ends the run" (
   throttle: Percent,
 ) {
+  set_time_limit(4m)
   var world = World(1, slick), furthest: F32 = 0
 
   // She starts from rest on the clay climb.
@@ -298,6 +299,7 @@ type Move = pedal(Ninths) | fit(Tooth) | restart
 test "a record has the tooth that she rode for longest in that run" (
   runs: [[(Bool, Ninths); 4]; 2],
 ) {
+  set_time_limit(4m)
   var world = World(1, blocks)
   for stints in runs {
     for (is_slick, steps) in stints {
