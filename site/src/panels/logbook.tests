@@ -1,0 +1,94 @@
+import test_tabs { BrowserTab, css, open_blank_tab, wait }
+
+with test_tabs
+
+// Each 50 ms is one frame, and three of the world's steps.
+fn visit() -> BrowserTab {
+  tab = open_blank_tab()
+  tab.set_frame_rate(20)
+  tab.visit("/")
+  wait(10ms)
+  tab
+}
+
+fn hold_nine(tab: BrowserTab, time: Duration) {
+  tab.key_down("9")
+  wait(time)
+  tab.key_up("9")
+}
+
+// The run ends on the next frame, which is the first of the new run.
+fn restart(tab: BrowserTab) {
+  tab.click("Restart")
+  wait(50ms)
+}
+
+// The numbers of the records that have these words, in the rack's order.
+fn runs_saying(tab: BrowserTab, words: Str) -> List<Int> {
+  tab.texts(css(".rack li")).filter(card => card.contains(words)).map(card => {
+    card.cut_text("Run ").1?.cut(',').0.to_int() else panic("a record has its run's number")
+  })
+}
+
+fn runs(tab: BrowserTab) -> List<Int> { runs_saying(tab, "Run ") }
+
+test "my lap is still first on the rack after she has ridden alone for five minutes" {
+  set_time_limit(8m)
+  tab = visit()
+  tab.key_down("9")
+  expect test_tabs.becomes_true(40s, () => runs(tab) == [1])
+  tab.key_up("9")
+  lap = tab.texts(css(".rack li"))[0]
+  wait(5m)
+
+  latest = runs(tab).max() else 0
+  expect runs(tab) == [1, latest, latest - 1, latest - 2, latest - 3] and latest > 5
+  expect runs_saying(tab, "Rode alone") == runs(tab)[1..]
+  expect tab.texts(css(".rack li"))[0] == lap and lap.contains("Lap in ")
+  expect tab.has_text(css(".progress p"), "Run {latest + 1}: ")
+}
+
+fn five_runs_each() -> BrowserTab {
+  tab = visit()
+  for _ in 0..5 {
+    hold_nine(tab, 5s)
+    restart(tab)
+  }
+
+  expect runs(tab) == [5, 4, 3, 2] and runs_saying(tab, "Rode alone").is_empty()
+  for _ in 0..5 {
+    wait(950ms)
+    restart(tab)
+  }
+
+  tab
+}
+
+test "the rack has my last four runs, and then hers" {
+  set_time_limit(8m)
+  tab = five_runs_each()
+  expect runs(tab) == [5, 4, 3, 2, 10, 9, 8, 7]
+  expect runs_saying(tab, "Rode alone") == [10, 9, 8, 7]
+}
+
+test "a run is mine if I held the throttle for two seconds, and longer than she rode alone" {
+  set_time_limit(8m)
+
+  // She coasts for the first six seconds after the throttle is let go.
+  (held, after, is_mine) = each(
+    (3s, 7s, true),
+    (3s, 12s, false),
+    (1s, 0s, false),
+    (3s, 8950ms, true),
+    (3s, 9s, false),
+    (2s, 0s, true),
+    (1950ms, 0s, false),
+  )
+
+  tab = visit()
+  hold_nine(tab, held)
+  wait(after)
+  restart(tab)
+  expect runs(tab) == [1]
+  expect runs_saying(tab, "Rode alone") == (if is_mine { [] } else { [1] })
+}
