@@ -1,3 +1,4 @@
+import random
 import test_tabs { BrowserTab, css, open_blank_tab, wait }
 
 with test_tabs
@@ -91,4 +92,53 @@ test "a run is mine if I held the throttle for two seconds, and longer than she 
   restart(tab)
   expect runs(tab) == [1]
   expect runs_saying(tab, "Rode alone") == (if is_mine { [] } else { [1] })
+}
+
+// The rack as its rules put it, from every run so far. Times are in frames, and `idle` is how long
+// it is since the throttle was held.
+data Model {
+  mine: List<Int> = [],
+  hers: List<Int> = [],
+  held: Int = 0,
+  alone: Int = 0,
+  idle: Int = 120,
+}
+
+fn Model.pass(edit self, frames: Int, is_held: Bool) {
+  for _ in 0..frames {
+    if is_held { @held += 1 } else if @idle >= 120 { @alone += 1 }
+    @idle = if is_held { 0 } else { @idle + 1 }
+  }
+}
+
+fn Model.end_run(edit self) {
+  number = @mine.size + @hers.size + 1
+  if @held >= 40 and @held > @alone { @mine.push(number) } else { @hers.push(number) }
+  (@held, @alone) = (0, 0)
+}
+
+fn last_four(numbers: [Int]) -> List<Int> { numbers[max(numbers.size - 4, 0)..].reversed() }
+
+test "however we take turns, the rack has my last four runs and her last four" {
+  set_time_limit(8m)
+  tab = visit()
+  var rng = random.new(1), model = Model {}
+  for _ in 0..20 {
+    // No run is long enough to finish the lap.
+    for _ in 0..2 {
+      (held, loose) = ([0, 0, 20, 39, 40][rng.below(5)], [0, 0, 20, 120, 160][rng.below(5)])
+      if held > 0 { hold_nine(tab, 50ms * held) }
+      wait(50ms * loose)
+      model.pass(held, is_held: true)
+      model.pass(loose, is_held: false)
+    }
+
+    restart(tab)
+    model.end_run()
+    model.pass(1, is_held: false)
+    expect runs(tab) == last_four(model.mine) + last_four(model.hers)
+    expect runs_saying(tab, "Rode alone") == last_four(model.hers)
+  }
+
+  expect model.mine.size > 5 and model.hers.size > 5
 }
