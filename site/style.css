@@ -49,7 +49,7 @@ header .segmented button { flex: 1; padding-inline: 0; }
 
 /* The logbook */
 .rack {
-  position: fixed; right: var(--edge); bottom: 44px; max-width: calc(58% - var(--edge)); margin: 0; padding: 0;
+  position: fixed; right: var(--edge); bottom: 44px; max-width: calc(58% - var(--edge)); margin: 0; padding: 14px 0 0;
   display: flex; flex-direction: row-reverse; gap: 8px; overflow-x: auto; scrollbar-width: thin; list-style: none;
   pointer-events: none;
 }
@@ -60,6 +60,8 @@ header .segmented button { flex: 1; padding-inline: 0; }
 .rack .tread { top: 12px; width: 42px; fill: #c4d3cf; }
 .rack strong { bottom: 22px; }
 .rack small { bottom: 7px; color: #c4d3cf; font-size: 12px; }
+.rack .remarks { top: -14px; display: flex; gap: 4px; font-size: 11px; white-space: nowrap; }
+.rack .remarks span { padding: 2px 6px; border-radius: 9px; background: #c4d3cf; color: #162628; }
 .progress { margin-top: 10px; }
 .progress svg { display: block; width: 100%; overflow: visible; }
 .progress p { margin: 3px 0 0; font-variant-numeric: tabular-nums; }

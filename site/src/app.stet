@@ -11,8 +11,9 @@ import ./grains { Grains }
 import ./hand { Hand }
 import ./outing { Outing }
 import ./panels/gauges { GrainCount, Readings, Throttle }
-import ./panels/logbook { Progress, Rack }
+import ./panels/logbook { Progress, Records }
 import ./panels/workbench { Workbench }
+import ./rack { Rack }
 import ./run { Record }
 import ./world { World, step_seconds }
 
@@ -40,7 +41,7 @@ var hand = Hand()
 var is_close = false
 var starts_over = false
 var readings: Readings? = none
-var records: List<Record> = []
+var kept = Rack()
 
 // A browser may take its GPU away, as after a long sleep, and then have none for a while.
 task find_gpu {
@@ -74,7 +75,8 @@ task play {
       unspent -= step_seconds
     }
 
-    report(outing)
+    @readings = Readings.of(outing)
+    for record in outing.world.collect_records() { report(record) }
     if @has_gpu == true {
       graphics.resize_to_display(canvas, most_pixels: 2_600_000)
       scene.draw(outing.world, outing.camera, canvas)
@@ -82,13 +84,9 @@ task play {
   }
 }
 
-fn report(outing: Outing) {
-  @readings = Readings.of(outing)
-  latest = outing.world.records.first() else return
-  if latest.number == @records.first()?.number { return }
-
-  @records = outing.world.records
-  if latest.ending == :bogged {
+fn report(record: Record) {
+  @kept.add(record)
+  if record.ending == :bogged {
     toasts.show(
       "She bogged down, and walked back. Try square edges, or more speed to clear the grooves."
     )
@@ -115,7 +113,7 @@ view Page() {
       if @readings is some(readings) {
         <GrainCount tally={readings.tally}/>
         <Progress
-          number={readings.run.number}
+          number={@kept.next_number()}
           seconds={readings.run.seconds}
           share={readings.share_ridden}
         />
@@ -129,7 +127,7 @@ view Page() {
         </button>
       </div>
     </aside>
-    <Rack records={@records}/>
+    <Records entries={@kept.entries()}/>
     if @readings is some(readings) {
       <Throttle readings={readings}/>
     }

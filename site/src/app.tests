@@ -423,7 +423,9 @@ test "each run leaves its fender on the rack, newest first" {
   var page = Viewing(has_gpu: false)
   expect page.tab.count(css(".rack li")) == 0
   page.hold(0.95)
-  page.run(500)
+
+  // That's a lap, and enough of the next run to make it mine too.
+  page.run(520)
   lap = page.twin.world.records[0]
   expect page.tab.texts(css(".rack strong")) == ["Lap in {lap.seconds.to_fixed(1)} s"]
   expect page.tab.texts(css(".rack small")) == ["Run 1, {lap.spatter.size} grains"]

@@ -15,7 +15,7 @@ pub fn Outing.new(tooth: Tooth) -> Outing {
 
 pub fn Outing.step(edit self, hand: F32?, is_close: Bool) {
   @pilot.step(hand, @world, step_seconds)
-  @world.step(@pilot.throttle)
+  @world.step(@pilot.throttle, control: @pilot.control())
   @camera.follow(@world.bike, is_close, step_seconds)
   @slip = shading.mix(@slip, @world.bike.slip(), step_seconds * 3)
 }

@@ -1,5 +1,6 @@
 // Who works the throttle. She rides by herself until someone takes over.
 import shading { cos, mix, smoothstep }
+import ./run { Control }
 import ./world { World }
 
 // She coasts for this many seconds after the throttle is let go, and then takes it back.
@@ -10,6 +11,10 @@ pub type Pilot { idle: F32 = pause, pub readonly throttle: F32 = 0 }
 pub fn Pilot.new() -> Pilot { Pilot {} }
 
 pub fn Pilot.is_riding_alone(self) -> Bool { @idle >= pause }
+
+pub fn Pilot.control(self) -> Control {
+  if @is_riding_alone() { :alone } else if @idle > 0 { :coasting } else { :held }
+}
 
 // `hand` is where the throttle is being held, if it is.
 pub fn Pilot.step(edit self, hand: F32?, world: World, seconds: F32) {

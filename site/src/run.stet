@@ -2,31 +2,39 @@
 import ./fender { Splat }
 import ./tooth { Tooth }
 import ./trail
+import ./world { steps_per_second }
 
 // She's bogged down once she has pedaled for this long without getting this much further.
 const patience: F32 = 5
 const headway: F32 = 25
 
+// A run isn't mine unless I held the throttle for this many steps of it.
+const least_held = 2 * steps_per_second
+
+// Who works the throttle. Nobody does while she coasts.
+pub type Control = held | coasting | alone
+
 // `reached` is how far she had come when she last made headway. `wear` is how many seconds she has
-// ridden on each tooth.
+// ridden on each tooth. Steps are counted where a sum of seconds could miss a tie by rounding.
 pub data Run {
-  number: Int,
   seconds: F32 = 0,
   reached: F32 = 0,
   struggling: F32 = 0,
   wear: Map<Tooth, F32> = Map(),
+  steps_held: Int = 0,
+  steps_alone: Int = 0,
 }
 
 pub type Ending = finished | bogged | abandoned
 
 // What's kept of a run. `share` is how much of the lap she rode, from 0 to 1.
 pub data Record {
-  key number: Int,
   ending: Ending,
   seconds: F32,
   share: F32,
   tooth: Tooth,
   spatter: List<Splat>,
+  is_mine: Bool,
 }
 
 // `distance` is measured from the trailhead. Returns how the run has ended, if it has.
@@ -43,6 +51,16 @@ pub fn Run.advance(edit self, distance: F32, is_pedaling: Bool, seconds: F32) ->
   if @struggling > patience { :bogged } else { none }
 }
 
+pub fn Run.credit(edit self, control: Control) {
+  match control {
+    :held => @steps_held += 1
+    :coasting => {}
+    :alone => @steps_alone += 1
+  }
+}
+
+pub fn Run.is_mine(self) -> Bool { @steps_held >= least_held and @steps_held > @steps_alone }
+
 pub fn Run.wear_down(edit self, tooth: Tooth, seconds: F32) {
   @wear.get_or_insert(tooth, 0) += seconds
 }
@@ -58,7 +76,7 @@ pub fn Run.main_tooth(self) -> Tooth? {
 }
 
 test "resting isn't being bogged down, but pedaling on the spot is" {
-  var run = Run { number: 1 }
+  var run = Run {}
   for _ in 0..60 { expect run.advance(100, false, 1) is none }
   for _ in 0..5 { expect run.advance(110, true, 1) is none }
   expect run.advance(110, true, 1) == :bogged

@@ -10,30 +10,32 @@ import ./grains { Grains, keeps_every_soil }
 import ./rake { rake }
 import ./rider { Rider }
 import ./roost
-import ./run { Ending, Record, Run }
+import ./run { Control, Ending, Record, Run }
 import ./slump { slump }
 import ./surface { column_count }
 import ./tooth { Tooth }
 import ./trail
 import ./water { Water }
 
-pub const step_seconds: F32 = 1.0 / 60.0
+pub const steps_per_second = 60
+pub const step_seconds: F32 = 1 / F32(steps_per_second)
 const bike_steps = 6
 pub const trailhead: F32 = 60
-const most_records = 4
 
 // The ground and the water move for this many columns on each side of the bike. Beyond that, the
 // trail is out of sight and is raked.
 const lively_reach = 700
 
-// `records` has the latest runs, newest first.
+// `records` has the runs that have ended and are still to be collected, oldest first.
+// `has_walked_back` says whether she did so to begin this run.
 pub type World {
   pub readonly grains: Grains,
   pub readonly bike: Bike,
   pub readonly rider: Rider = Rider {},
   pub readonly water: Water = Water(),
-  pub readonly run: Run = Run { number: 1 },
+  pub readonly run: Run = Run {},
   pub readonly records: List<Record> = [],
+  pub readonly has_walked_back: Bool = false,
   pub readonly time: F64 = 0.0,
   rng: random.Rng,
 }
@@ -53,7 +55,7 @@ fn World.distance(self) -> F32 { @bike.rear.hub.x - trailhead }
 pub fn World.fit(edit self, tooth: Tooth) { @bike.fit(tooth) }
 
 // The throttle runs from 0 to 1.
-pub fn World.step(edit self, throttle: F32) {
+pub fn World.step(edit self, throttle: F32, control: Control = :held) {
   claim keeps_every_soil(old @grains, @grains)
 
   @time += step_seconds
@@ -64,6 +66,7 @@ pub fn World.step(edit self, throttle: F32) {
   @rider.step(@bike, throttle, step_seconds)
   @move_mud()
   @tend_trail()
+  @run.credit(control)
   @run.wear_down(@bike.rear.tooth, step_seconds)
   if @run.advance(@distance(), throttle > 0, step_seconds) is some(ending) { @end_run(ending) }
 }
@@ -106,21 +109,23 @@ fn World.tend_trail(edit self) {
 pub fn World.end_run(edit self, ending: Ending) {
   claim keeps_every_soil(old @grains, @grains)
 
-  @records.insert(0, Record {
-    number: @run.number,
+  @records.push(Record {
     ending,
     seconds: @run.seconds,
     share: @share_ridden(),
     tooth: @run.main_tooth() else @bike.rear.tooth,
     spatter: fender.spatter(@grains),
+    is_mine: @run.is_mine(),
   })
 
-  @records.truncate(most_records)
-  @run = Run { number: @run.number + 1 }
+  @run = Run {}
+  @has_walked_back = ending != :finished
   fender.knock_clean(@bike, edit @grains, edit @rng)
   @wave_aside()
-  if ending == :finished { @ride_on() } else { @walk_back() }
+  if @has_walked_back { @walk_back() } else { @ride_on() }
 }
+
+pub fn World.collect_records(edit self) -> List<Record> { replace(edit @records, []) }
 
 // What's in the air belongs to the run that's over, so it mustn't come down on the clean fender.
 fn World.wave_aside(edit self) {

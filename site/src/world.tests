@@ -169,10 +169,9 @@ test "a puddle sprays, and washes a clogged tire" {
 }
 
 fn ride_to_end(edit world: World, throttle: F32) -> Record {
-  number = world.run.number
   for _ in 0..90 * 60 {
     world.step(throttle)
-    if world.run.number > number { return world.records[0] }
+    if world.collect_records() is [record] { return record }
   }
 
   panic("the run should have ended")
@@ -252,7 +251,7 @@ test "a slick bogs down on the clay climb, and she starts again from the trailhe
   var world = World(1, slick)
   record = ride_to_end(edit world, 0.5)
   expect record.ending == :bogged and 0.55 < record.share < 0.72
-  expect world.bike.rear.hub.x == trailhead and world.run == Run { number: 2 }
+  expect world.bike.rear.hub.x == trailhead and world.run == Run {}
 }
 
 test "on key 1 she bogs down in the first clay, and is brought back" {
@@ -282,7 +281,6 @@ test "after ten hard laps, the trail is still much as it was laid" {
   set_time_limit(120s)
   var world = World(1, blocks)
   for _ in 0..10 { expect ride_to_end(edit world, 1).ending == :finished }
-  expect world.records.map(it => it.number) == [10, 9, 8, 7]
 
   columns = List.filled_by(3000, k => 1000 + k)
   grains = world.grains
@@ -310,7 +308,7 @@ test "a record has the tooth that she rode for longest in that run" (
     world.end_run(:abandoned)
     lead = stints.sum(((is_slick, steps)) => if is_slick { steps } else { -steps })
     if lead != 0 {
-      expect world.records[0].tooth == (if lead > 0 { slick } else { blocks })
+      expect world.records.last()?.tooth == (if lead > 0 { slick } else { blocks })
     }
   }
 }
@@ -347,5 +345,5 @@ test "she stays upright through whole laps on random teeth, which change as she 
     expect_upright(world)
   }
 
-  expect world.run.number > 4
+  expect world.records.size >= 4
 }

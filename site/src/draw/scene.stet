@@ -39,9 +39,8 @@ pub fn draw(world: World, camera: Camera, canvas: HTMLCanvasElement) {
 
 // A run that begins at rest comes out of the mist, which hides the jump back to the trailhead.
 fn fade_in(edit pass: RenderPass, world: World) {
-  has_walked_back = world.records.first() is some(last) and last.ending != :finished
   thickness = smoothstep(0.7, 0, world.run.seconds)
-  if has_walked_back and thickness > 0 {
+  if world.has_walked_back and thickness > 0 {
     pass.fill_with_alpha(:alpha, _ => forest.mist.with_alpha(thickness))
   }
 }

@@ -4,6 +4,7 @@ import shading { direction }
 import ../draw/specks
 import ../fender { Splat, first_angle, inner_radius, last_angle, outer_radius }
 import ../grain { Grain }
+import ../rack { Entry }
 import ../run { Record }
 import ../surface { column_count }
 import ../trail
@@ -19,18 +20,22 @@ pub fn verdict(record: Record) -> Text {
   }
 }
 
-pub view Rack(records: [Record]) {
+pub view Records(entries: [Entry]) {
   <ol
     class="rack"
-    tabindex={if records.size > 1 { 0 } else { -1 }}
+    tabindex={if entries.size > 1 { 0 } else { -1 }}
     aria-label="The fenders from the latest runs"
   >
-    for record in records {
+    for entry in entries {
+      record = entry.record
       <li>
         <Fender spatter={record.spatter}/>
         <Tread carved={record.tooth}/>
         <strong>{verdict(record)}</strong>
-        <small>"Run {record.number}, {record.spatter.size.with_noun("grain", "grains")}"</small>
+        <small>"Run {entry.number}, {record.spatter.size.with_noun("grain", "grains")}"</small>
+        <div class="remarks">
+          if not record.is_mine { <span>"Rode alone"</span> }
+        </div>
       </li>
     }
   </ol>
