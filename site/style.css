@@ -76,6 +76,10 @@ header .segmented button { flex: 1; padding-inline: 0; }
 @media (max-width: 1230px), (max-height: 520px) {
   .rack { pointer-events: auto; }
 }
+@media (max-width: 1530px) { .rack:has(li:nth-child(5)) { pointer-events: auto; } }
+@media (max-width: 1835px) { .rack:has(li:nth-child(6)) { pointer-events: auto; } }
+@media (max-width: 2140px) { .rack:has(li:nth-child(7)) { pointer-events: auto; } }
+@media (max-width: 2440px) { .rack:has(li:nth-child(8)) { pointer-events: auto; } }
 
 @media (max-width: 620px) {
   :root { --font-size: 13px; --edge: 8px; }

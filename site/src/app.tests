@@ -440,13 +440,21 @@ test "each run leaves its fender on the rack, newest first" {
   expect page.tab.count(css(".rack li")) == 2
 }
 
-fn tab_with_full_rack() -> BrowserTab {
-  tab = Viewing(has_gpu: false).tab
-  for _ in 0..4 {
-    tab.click("Restart")
-    wait(100ms)
+// The first four runs are hers, and any more are mine.
+fn add_record(tab: BrowserTab) {
+  if tab.count(css(".rack li")) >= 4 {
+    tab.key_down("9")
+    wait(2s)
+    tab.key_up("9")
   }
 
+  tab.click("Restart")
+  wait(100ms)
+}
+
+fn tab_with_full_rack() -> BrowserTab {
+  tab = Viewing(has_gpu: false).tab
+  for _ in 0..8 { add_record(tab) }
   tab
 }
 
@@ -461,14 +469,14 @@ fn shows_record(tab: BrowserTab, place: Int) -> Bool {
     and card.y + card.height <= rack.y + rack.height
 }
 
-test "on a phone, the oldest record can be scrolled into view" {
+test "on a phone, the last record can be scrolled into view" {
   tab = tab_with_full_rack()
   tab.resize(390, 800)
-  tab.scroll_by(css(".rack"), -1000.0, 0.0)
-  expect shows_record(tab, 4)
+  tab.scroll_by(css(".rack"), -2000.0, 0.0)
+  expect shows_record(tab, 8)
 }
 
-test "in a window of any shape, the wheel reaches the oldest record, and the keys the newest" {
+test "in a window of any shape, the wheel reaches the last record, and the keys the first" {
   set_time_limit(8m)
   tab = tab_with_full_rack()
   tab.set_frame_rate(4)
@@ -476,14 +484,34 @@ test "in a window of any shape, the wheel reaches the oldest record, and the key
     (1440, 900), (1240, 700), (1100, 700), (640, 800), (360, 700), (1440, 380),
   ] {
     tab.resize(width, height)
-    if not shows_record(tab, 4) { tab.scroll_by(css(".rack"), -1000.0, 0.0) }
-    expect shows_record(tab, 4)
+    if not shows_record(tab, 8) { tab.scroll_by(css(".rack"), -2000.0, 0.0) }
+    expect shows_record(tab, 8)
 
-    for _ in 0..15 {
+    for _ in 0..40 {
       if not shows_record(tab, 1) { tab.press_in(css(".rack"), "right") }
     }
 
     expect shows_record(tab, 1)
+  }
+}
+
+// `point_at` fails if something else would take the pointer there.
+test "in a wide window, the rack takes the pointer just when it has records to scroll to" {
+  set_time_limit(8m)
+  tab = Viewing(has_gpu: false).tab
+  for _ in 0..3 { add_record(tab) }
+  for count in 4..=8 {
+    add_record(tab)
+    expect tab.count(css(".rack li")) == count
+    for width in [1240, 1520, 1540, 1825, 1845, 2130, 2150, 2430, 2450] {
+      tab.resize(width, 800)
+      if shows_record(tab, 1) and shows_record(tab, count) {
+        card = tab.bounding_box(css(".rack li:first-child"))
+        tab.point_at(css("canvas"), card.x + 80.0, card.y + 40.0)
+      } else {
+        tab.point_at(css(".rack"), 80.0, 40.0)
+      }
+    }
   }
 }
 
