@@ -72,6 +72,41 @@ test "the rack has my last four runs, and then hers" {
   expect runs_saying(tab, "Rode alone") == [10, 9, 8, 7]
 }
 
+// All that the rack shows: its words, each tooth, and the place and color of each fender's spots.
+fn rack_shown(tab: BrowserTab) -> List<Text> {
+  var shown = tab.texts(css(".rack li"))
+  for place in 1..=shown.size {
+    card = ".rack li:nth-child({place})"
+    shown.push(tab.attribute(css("{card} polygon"), "points") else panic("it has a tooth"))
+    for spot in 1..=tab.count(css("{card} circle")) {
+      for name in ["cx", "cy", "fill"] {
+        circle = css("{card} circle:nth-of-type({spot})")
+        shown.push(tab.attribute(circle, name) else panic("a spot has a place and a color"))
+      }
+    }
+  }
+
+  shown
+}
+
+fn reload(tab: BrowserTab) {
+  tab.reload()
+  wait(60ms)
+}
+
+test "after a reload the rack is the same, and a new run begins with all of the grains" {
+  set_time_limit(8m)
+  tab = five_runs_each()
+  hold_nine(tab, 3s)
+  before = rack_shown(tab)
+  expect tab.count(css(".rack circle")) > 400 and tab.texts(css(".tally dd"))[3] != "0"
+
+  reload(tab)
+  expect runs(tab) == [5, 4, 3, 2, 10, 9, 8, 7] and rack_shown(tab) == before
+  expect tab.has_text(css(".progress p"), "Run 11: ")
+  expect tab.texts(css(".tally dd"))[3..] == ["0", "108,348"]
+}
+
 test "a run is mine if I held the throttle for two seconds, and longer than she rode alone" {
   set_time_limit(8m)
 
