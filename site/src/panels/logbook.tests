@@ -177,3 +177,65 @@ test "however we take turns, the rack has my last four runs and her last four" {
 
   expect model.mine.size > 5 and model.hers.size > 5
 }
+
+type Errand = my_run | her_run | reload | other_tab
+
+test "through any reloads, and in either of two tabs, the rack loses and changes nothing" {
+  set_time_limit(8m)
+  var tab = visit(), hidden = visit(), rng = random.new(2), model = Model {}
+  hidden.hide()
+  for _ in 0..40 {
+    errand = Errand.all[rng.below(Errand.all.size)]
+    if errand is :my_run | :her_run {
+      tab.click(["Block", "Spike", "Scoop", "File"][rng.below(4)])
+      if errand == :my_run {
+        hold_nine(tab, 2s)
+        model.pass(40, is_held: true)
+      }
+
+      restart(tab)
+      model.end_run()
+    } else {
+      before = rack_shown(tab)
+      if errand == :reload {
+        reload(tab)
+      } else {
+        tab.hide()
+        (tab, hidden) = (hidden, tab)
+        tab.show()
+        wait(50ms)
+      }
+
+      expect rack_shown(tab) == before
+    }
+
+    expect runs(tab) == last_four(model.mine) + last_four(model.hers)
+    expect tab.has_text(css(".progress p"), "Run {model.mine.size + model.hers.size + 1}: ")
+  }
+
+  expect model.mine.size > 5 and model.hers.size > 5
+}
+
+test "when runs end in two windows at once, both are kept" {
+  (left, right) = (visit(), visit())
+  hold_nine(left, 2s)
+  left.click("Restart")
+  restart(right)
+  for tab in [left, right] {
+    expect runs(tab).sorted() == [1, 2] and runs_saying(tab, "Rode alone") == runs(tab)[1..]
+  }
+}
+
+test "with no room to save, the rack works until the reload" {
+  set_time_limit(8m)
+  tab = visit()
+  restart(tab)
+  tab.set_storage_full(true)
+  hold_nine(tab, 2s)
+  restart(tab)
+  for _ in 0..2 { restart(tab) }
+  expect runs(tab) == [2, 4, 3, 1]
+
+  reload(tab)
+  expect runs(tab) == [1]
+}
