@@ -13,7 +13,6 @@ import ./outing { Outing }
 import ./panels/gauges { GrainCount, Readings, Throttle }
 import ./panels/logbook { Progress, Records }
 import ./panels/workbench { Workbench }
-import ./rack { Rack }
 import ./run { Record }
 import ./world { World, step_seconds }
 
@@ -41,7 +40,6 @@ var hand = Hand()
 var is_close = false
 var starts_over = false
 var readings: Readings? = none
-var kept = Rack()
 
 // A browser may take its GPU away, as after a long sleep, and then have none for a while.
 task find_gpu {
@@ -85,7 +83,7 @@ task play {
 }
 
 fn report(record: Record) {
-  @kept.add(record)
+  logbook.keep(record)
   if record.ending == :bogged {
     toasts.show(
       "She bogged down, and walked back. Try square edges, or more speed to clear the grooves."
@@ -112,11 +110,7 @@ view Page() {
     <aside class="panel">
       if @readings is some(readings) {
         <GrainCount tally={readings.tally}/>
-        <Progress
-          number={@kept.next_number()}
-          seconds={readings.run.seconds}
-          share={readings.share_ridden}
-        />
+        <Progress seconds={readings.run.seconds} share={readings.share_ridden}/>
       }
       <div class="row">
         <button class="small" aria-pressed={@is_close} on.click={@is_close = not @is_close}>
@@ -127,7 +121,7 @@ view Page() {
         </button>
       </div>
     </aside>
-    <Records entries={@kept.entries()}/>
+    <Records/>
     if @readings is some(readings) {
       <Throttle readings={readings}/>
     }

@@ -360,6 +360,15 @@ test "a tooth that she has carved is still there after a reload" {
   expect tooth_shown(tab) == [0, 0, 0, 0, 0, 0, 0, 2, 0, 0, 0, 0, 0, 0]
 }
 
+test "a tooth that an older page saved, with no rack, still opens" {
+  tab = open_blank_tab()
+  heights = `{"heights":[1,2,3,4,5,6,7,0,0,0,0,0,0,0]}`
+  tab.store(:local, "bench", `{"fitted":` + heights + `,"own":` + heights + `}`)
+  tab.visit("/")
+  expect tooth_shown(tab) == [1, 2, 3, 4, 5, 6, 7, 0, 0, 0, 0, 0, 0, 0]
+  expect tab.attribute("Mine", "aria-pressed") == "true"
+}
+
 test "she can still carve if what was saved is damaged, or there's no room to save" {
   tab = open_blank_tab()
   tab.store(:local, "bench", `{"fitted":{"heights":[99,0,0,0,0,0,0,0,0,0,0,0,0,0]}}`)
@@ -535,4 +544,10 @@ test "she's told why when a slick bogs down" {
   tab.key_down("5")
   expect test_tabs.becomes_true(70s, () => tab.has_text(css("body"), "She bogged down"))
   expect tab.has_text(css(".rack strong"), "Bogged at")
+
+  // The record outlasts a reload, but it isn't news any more.
+  records = tab.texts(css(".rack li"))
+  tab.reload()
+  wait(200ms)
+  expect tab.texts(css(".rack li")) == records and not tab.has_text(css("body"), "She bogged down")
 }

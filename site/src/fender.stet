@@ -1,4 +1,5 @@
 // The fender over the rear wheel, which catches some of what the tire throws.
+import json { Json }
 import random
 import shading { Vec2, direction, mix, vec2 }
 import ./bike { Bike }
@@ -36,8 +37,10 @@ pub fn takes(grains: Grains, slot: Int, grain: Grain) -> Bool {
   grain.stickiness() > 0 and grains.pile(:fender, slot).size < fullest_slot
 }
 
-// A grain on the fender. Its place is measured from the rear hub, with x toward the front one.
+// How a grain on the fender looks. Its place is measured from the rear hub, with x toward the front
+// one.
 pub data Splat { at: Vec2, grain: Grain }
+Splat is Json
 
 // A slot's grains are scattered across the fender's face by their marks.
 fn splat_of(slot: Int, grain: Grain) -> Splat {

@@ -1,4 +1,5 @@
 // One grain. The world is measured in grains, so each is one unit wide, and y runs up.
+import json { Json }
 
 // - `tack` says how well a soil sticks once it's damp.
 // - `friction` is the percentage of a load that rubber can turn into grip on it.
@@ -12,11 +13,14 @@ pub table Soil | tack: Size | friction: Size | shear: Size | bearing: F32 | stee
   water        | 0          | 0              | 0           | 0            | 0
 }
 
+Soil is Json
+
 pub const soaked = 10
 pub type Dampness = Int where 0 <= it <= soaked
 
 // `mark` is a random number that gives the grain its own size and shade wherever it goes.
 pub data Grain { soil: Soil, dampness: Dampness, mark: u8 = 0 }
+Grain is Json
 
 // The force that each face of this grain can hold. Dust doesn't stick, and nor does slurry.
 pub fn Grain.stickiness(self) -> Size {

@@ -1,17 +1,26 @@
 // The records of the latest runs. Mine are the ones that the person at the page rode, and hers are
 // the ones that she rode alone.
+import json { Json }
 import ./run { Record }
 
 const group_size = 4
 
+// A run on every frame wouldn't reach this in 100,000 years, so a higher number is damage. It has
+// to be refused, or counting on from it could overflow.
+const unreachable_number = 1_000_000_000_000_000
+
 pub data Entry { key number: Int, record: Record }
+Entry is Json
 
 pub type Rack { mine: List<Entry> = [], hers: List<Entry> = [] }
   claim is_group(@mine, true) and is_group(@hers, false)
+  // allow(slow-guard): the claim above has already limited each group to four.
   claim every my in @mine {
     every her in @hers { my.number != her.number }
   }
   claim every method { only_newer_of_mine_displace(old @mine, @mine) }
+
+pub Rack is Json
 
 // A group has at most four runs, which are all mine or all hers, with the newest first.
 fn is_group(entries: [Entry], is_mine: Bool) -> Bool {
@@ -31,6 +40,12 @@ spec fn only_newer_of_mine_displace(before: [Entry], after: [Entry]) -> Bool {
 }
 
 pub fn Rack.new() -> Rack { Rack {} }
+
+// Returns none if the text is damaged.
+pub fn Rack.read(text: Str) -> Rack? {
+  rack = try json.try_decode<Rack>(text)
+  if rack.entries().all(it => it.number < unreachable_number) { rack } else { none }
+}
 
 pub fn Rack.entries(self) -> List<Entry> {
   claim identical(result, @mine + @hers)

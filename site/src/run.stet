@@ -1,4 +1,5 @@
 // A run is one try at a lap of the trail.
+import json { Json }
 import ./fender { Splat }
 import ./tooth { Tooth }
 import ./trail
@@ -26,6 +27,7 @@ pub data Run {
 }
 
 pub type Ending = finished | bogged | abandoned
+Ending is Json
 
 // What's kept of a run. `share` is how much of the lap she rode, from 0 to 1.
 pub data Record {
@@ -35,7 +37,9 @@ pub data Record {
   tooth: Tooth,
   spatter: List<Splat>,
   is_mine: Bool,
-}
+} where seconds >= 0 and 0 <= share <= 1
+
+Record is Json
 
 // `distance` is measured from the trailhead. Returns how the run has ended, if it has.
 pub fn Run.advance(edit self, distance: F32, is_pedaling: Bool, seconds: F32) -> Ending? {

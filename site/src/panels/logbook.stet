@@ -1,16 +1,22 @@
 // The latest runs, each with its fender as it was at the end, and a map of the one that's under
 // way.
 import shading { direction }
+import storage
 import ../draw/specks
 import ../fender { Splat, first_angle, inner_radius, last_angle, outer_radius }
 import ../grain { Grain }
-import ../rack { Entry }
+import ../rack { Rack }
 import ../run { Record }
 import ../surface { column_count }
 import ../trail
 import ../world { trailhead }
 import ./gauges { percent }
 import ./workbench { Tread }
+
+// It has a slot of its own, so that damage to it can't cost her the tooth.
+live saved = storage.slot("rack", Rack(), from_text: Rack.read)
+
+pub fn keep(record: Record) { @saved.change(it => it.add(record)) }
 
 pub fn verdict(record: Record) -> Text {
   match record.ending {
@@ -20,13 +26,15 @@ pub fn verdict(record: Record) -> Text {
   }
 }
 
-pub view Records(entries: [Entry]) {
+pub view Records() {
+  live entries = @saved.value.entries()
+
   <ol
     class="rack"
-    tabindex={if entries.size > 1 { 0 } else { -1 }}
+    tabindex={if @entries.size > 1 { 0 } else { -1 }}
     aria-label="The fenders from the latest runs"
   >
-    for entry in entries {
+    for entry in @entries {
       record = entry.record
       <li>
         <Fender spatter={record.spatter}/>
@@ -68,7 +76,7 @@ const map_scale = 20
 
 fn map_y(height: Int) -> F64 { 30.0 - F64(height) * 0.27 }
 
-pub view Progress(number: Int, seconds: F32, share: F32) {
+pub view Progress(seconds: F32, share: F32) {
   column = trail.column_at(trailhead + share * trail.length) % column_count
 
   <div class="progress">
@@ -80,7 +88,7 @@ pub view Progress(number: Int, seconds: F32, share: F32) {
         r="3.6"
       />
     </svg>
-    <p>"Run {number}: {seconds.to_fixed(1)} s"</p>
+    <p>"Run {@saved.value.next_number()}: {seconds.to_fixed(1)} s"</p>
   </div>
 }
 

@@ -238,4 +238,47 @@ test "with no room to save, the rack works until the reload" {
 
   reload(tab)
   expect runs(tab) == [1]
+
+  // Once there's room again, the next save has the runs that had to wait.
+  restart(tab)
+  tab.set_storage_full(false)
+  restart(tab)
+  reload(tab)
+  expect runs(tab) == [3, 2, 1]
+}
+
+test "a damaged rack is emptied, the tooth is kept, and the next run is saved" {
+  set_time_limit(8m)
+  tab = visit()
+  tab.press_in(css(".carving"), "up")
+  carved = tab.attribute(css(".tooth"), "points")
+  hold_nine(tab, 3s)
+  for _ in 0..2 { restart(tab) }
+  sound = tab.stored(:local, "rack") else panic("the rack has been saved")
+
+  for damaged in [
+    sound[..sound.size / 2],
+    "",
+    "[]",
+    sound.replace(`"number":2`, `"number":1`),
+    sound.replace(`"number":2`, `"number":-2`),
+    sound.replace(`"number":2`, `"number":9007199254740991`),
+    sound.replace(`"number":2`, `"number":9223372036854775807`),
+    sound.replace(`"is_mine":false`, `"is_mine":true`),
+    sound.replace(`"seconds":`, `"seconds":-`),
+    sound.replace(`"share":`, `"share":7`),
+    sound.replace(`"heights":[`, `"heights":[9`),
+    sound.replace("clay", "clam"),
+  ] {
+    expect damaged != sound
+    tab.store(:local, "rack", damaged, is_heard: false)
+    reload(tab)
+    expect runs(tab).is_empty() and tab.has_text(css(".progress p"), "Run 1: ")
+    expect tab.attribute(css(".tooth"), "points") == carved
+      and tab.attribute("Mine", "aria-pressed") == "true"
+
+    restart(tab)
+    reload(tab)
+    expect runs(tab) == [1]
+  }
 }
