@@ -282,3 +282,21 @@ test "a damaged rack is emptied, the tooth is kept, and the next run is saved" {
     expect runs(tab) == [1]
   }
 }
+
+// This is the top of a block, which is six grains tall.
+fn pictures_block(tab: BrowserTab) -> Bool {
+  tab.attribute(css(".rack li:first-child polygon"), "points") is some(corners)
+    and corners.contains("5,3 6,3")
+}
+
+test "a record says when its tooth was ridden for less than nine tenths of the run" {
+  set_time_limit(8m)
+  (on_block, on_scoop, is_mixed) = each((8s, 2s, true), (18s, 1s, false))
+  tab = visit()
+  hold_nine(tab, on_block)
+  tab.click("Scoop")
+  hold_nine(tab, on_scoop)
+  restart(tab)
+  expect runs(tab) == [1] and pictures_block(tab)
+  expect runs_saying(tab, "Mixed teeth") == (if is_mixed { [1] } else { [] })
+}
