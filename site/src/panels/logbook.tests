@@ -300,3 +300,36 @@ test "a record says when its tooth was ridden for less than nine tenths of the r
   expect runs(tab) == [1] and pictures_block(tab)
   expect runs_saying(tab, "Mixed teeth") == (if is_mixed { [1] } else { [] })
 }
+
+test "however the teeth take turns, a record says so just if none did nine tenths of the run" {
+  set_time_limit(8m)
+  tab = visit()
+  var rng = random.new(1), fitted = 0, mixed = 0, exact = 0
+  restart(tab)
+  for number in 2..42 {
+    // Each run has had one frame already, and gets 19 more in four stints.
+    var frames = [0, 0, 0]
+    frames[fitted] += 1
+    var stints = List.filled_by(3, _ => rng.below(3))
+    stints.insert(rng.below(4), 19 - stints.sum())
+    for stint in stints {
+      if rng.below(2) == 0 { fitted = rng.below(3) }
+      tab.click(["Block", "Scoop", "Slick"][fitted])
+      wait(50ms * stint)
+      frames[fitted] += stint
+    }
+
+    restart(tab)
+    is_mixed = frames.all(it => it < 18)
+    expect runs(tab)[0] == number and runs_saying(tab, "Mixed teeth").has(number) == is_mixed
+    expect pictures_block(tab) == (frames[0] > 10)
+    if is_mixed { mixed += 1 }
+    if frames.has(18) { exact += 1 }
+  }
+
+  expect 10 <= mixed <= 30 and exact > 0
+
+  before = rack_shown(tab)
+  reload(tab)
+  expect rack_shown(tab) == before and not runs_saying(tab, "Mixed teeth").is_empty()
+}
