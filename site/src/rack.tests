@@ -12,6 +12,7 @@ data Drawn {
   tooth: Tooth,
   grains: List<Grain>,
   is_mine: Bool,
+  has_mixed_teeth: Bool,
 }
 
 fn Drawn.record(self) -> Record {
@@ -22,6 +23,7 @@ fn Drawn.record(self) -> Record {
     tooth: @tooth,
     spatter: @grains.map(grain => Splat { at: direction(F32(grain.mark)) * 60, grain }),
     is_mine: @is_mine,
+    has_mixed_teeth: @has_mixed_teeth,
   }
 }
 

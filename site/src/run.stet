@@ -15,13 +15,13 @@ const least_held = 2 * steps_per_second
 // Who works the throttle. Nobody does while she coasts.
 pub type Control = held | coasting | alone
 
-// `reached` is how far she had come when she last made headway. `wear` is how many seconds she has
+// `reached` is how far she had come when she last made headway. `wear` is how many steps she has
 // ridden on each tooth. Steps are counted where a sum of seconds could miss a tie by rounding.
 pub data Run {
   seconds: F32 = 0,
   reached: F32 = 0,
   struggling: F32 = 0,
-  wear: Map<Tooth, F32> = Map(),
+  wear: Map<Tooth, Int> = Map(),
   steps_held: Int = 0,
   steps_alone: Int = 0,
 }
@@ -37,6 +37,7 @@ pub data Record {
   tooth: Tooth,
   spatter: List<Splat>,
   is_mine: Bool,
+  has_mixed_teeth: Bool,
 } where seconds >= 0 and 0 <= share <= 1
 
 Record is Json
@@ -65,18 +66,22 @@ pub fn Run.credit(edit self, control: Control) {
 
 pub fn Run.is_mine(self) -> Bool { @steps_held >= least_held and @steps_held > @steps_alone }
 
-pub fn Run.wear_down(edit self, tooth: Tooth, seconds: F32) {
-  @wear.get_or_insert(tooth, 0) += seconds
-}
+pub fn Run.wear_down(edit self, tooth: Tooth) { @wear.get_or_insert(tooth, 0) += 1 }
 
 // The tooth that she has ridden for longest, unless she has yet to set off.
 pub fn Run.main_tooth(self) -> Tooth? {
-  var main: Tooth? = none, longest: F32 = 0
-  for tooth, seconds in @wear {
-    if seconds > longest { (main, longest) = (tooth, seconds) }
+  var main: Tooth? = none, longest = 0
+  for tooth, steps in @wear {
+    if steps > longest { (main, longest) = (tooth, steps) }
   }
 
   main
+}
+
+// Even the main tooth was ridden for less than nine tenths of the run.
+pub fn Run.has_mixed_teeth(self) -> Bool {
+  steps = @wear.values()
+  (steps.max() else 0) * 10 < steps.sum() * 9
 }
 
 test "resting isn't being bogged down, but pedaling on the spot is" {

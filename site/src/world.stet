@@ -67,7 +67,7 @@ pub fn World.step(edit self, throttle: F32, control: Control = :held) {
   @move_mud()
   @tend_trail()
   @run.credit(control)
-  @run.wear_down(@bike.rear.tooth, step_seconds)
+  @run.wear_down(@bike.rear.tooth)
   if @run.advance(@distance(), throttle > 0, step_seconds) is some(ending) { @end_run(ending) }
 }
 
@@ -116,6 +116,7 @@ pub fn World.end_run(edit self, ending: Ending) {
     tooth: @run.main_tooth() else @bike.rear.tooth,
     spatter: fender.spatter(@grains),
     is_mine: @run.is_mine(),
+    has_mixed_teeth: @run.has_mixed_teeth(),
   })
 
   @run = Run {}

@@ -254,6 +254,14 @@ test "a slick bogs down on the clay climb, and she starts again from the trailhe
   expect world.bike.rear.hub.x == trailhead and world.run == Run {}
 }
 
+test "a slick that's swapped for a scoop before the climb doesn't get the lap to itself" {
+  var world = World(1, slick)
+  while world.share_ridden() < 0.6 and world.records.is_empty() { world.step(5.0 / 9.0) }
+  world.fit(Tooth { heights: [0, 0, 0, 1, 2, 3, 4, 5, 6, 7, 7, 0, 0, 0] })
+  record = ride_to_end(edit world, 5.0 / 9.0)
+  expect record.ending == :finished and record.tooth == slick and record.has_mixed_teeth
+}
+
 test "on key 1 she bogs down in the first clay, and is brought back" {
   var world = World(1, slick)
   record = ride_to_end(edit world, 1.0 / 9.0)

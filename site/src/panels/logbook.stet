@@ -43,6 +43,7 @@ pub view Records() {
         <small>"Run {entry.number}, {record.spatter.size.with_noun("grain", "grains")}"</small>
         <div class="remarks">
           if not record.is_mine { <span>"Rode alone"</span> }
+          if record.has_mixed_teeth { <span class="mixed">"Mixed teeth"</span> }
         </div>
       </li>
     }
