@@ -1,5 +1,5 @@
 // How hard a tire can push along the ground.
-import ./grain { Grain }
+import ./grain { Grain, Soil }
 
 // Mud that's stuck to the tire slides on the ground, with this percentage of rubber's friction.
 const muddy_friction = 55
@@ -38,3 +38,16 @@ expect grip([on_clay, on_clay], 500) == 500
 expect grip([on_clay, on_clay], -5000) == -720
 expect grip([Contact { ..on_clay, is_muddy: true }], 5000) == 198
 expect grip([Contact { ..on_clay, bite: 2 }], 5000) == 4560
+
+test "each soil holds by its own friction and shear" {
+  for soil in Soil.all {
+    clean = Contact { grain: Grain { soil, dampness: 5 }, load: 1000 }
+    (muddy, biting) = (Contact { ..clean, is_muddy: true }, Contact { ..clean, bite: 2 })
+    expect (clean.hold(), muddy.hold(), biting.hold()) == match soil {
+      :loam => (750, 412, 3750)
+      :clay => (360, 198, 4560)
+      :gravel => (580, 319, 2380)
+      :water => (0, 0, 0)
+    }
+  }
+}
