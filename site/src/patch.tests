@@ -1,5 +1,5 @@
 import random
-import ./grain { Grain }
+import ./grain { Grain, Soil }
 import ./grains { clay }
 import ./surface { column_count }
 import ./tooth { Tooth, blocks, slick }
@@ -40,6 +40,24 @@ test "level ground pushes straight up, by as much as it's pressed in" {
   footing = Patch.under(wheel, grains).footing(wheel, grains, 0)
   expect footing.support.x.abs() < 1 and 23_700 < footing.support.y < 24_100
   expect 23_800 < footing.contacts.sum(it => it.load) < 24_200
+}
+
+test "a slick that's three grains deep in clay is only pushed back as if by 1.3" {
+  // The loads would come to about 122,200 if they went on growing with the depth.
+  contacts = contacts_of(wheel_on(0, slick, 38), shaped_ground(clay, _ => 0))
+  expect contacts.size == 30 and 69_400 < contacts.sum(it => it.load) < 69_600
+}
+
+test "every soft soil pushes back harder until it's pressed in by 1.3 grains, and no harder after" {
+  (soil, bearing) = each((Soil.loam, 3200), (Soil.clay, 2000), (Soil.gravel, 4200))
+
+  // The hub is over the middle of column 100, which is the only one that stands up to the tire.
+  grains = shaped_ground(Grain { soil, dampness: 5 }, column => if column == 100 { 10 } else { 0 })
+  for tenths in 1..=60 {
+    wheel = Wheel { ..wheel_on(0, slick, 0), hub: vec2(100.5, 51 - F32(tenths) / 10) }
+    expect contacts_of(wheel, grains) is [contact]
+      and (contact.load - bearing * min(tenths, 13) / 10).abs() <= 1
+  }
 }
 
 test "the hardpan pushes back by as much as it's pressed in, too" {
