@@ -12,7 +12,7 @@ const unreachable_number = 1_000_000_000_000_000
 pub data Entry { key number: Int, record: Record }
 Entry is Json
 
-pub type Rack { mine: List<Entry> = [], hers: List<Entry> = [] }
+pub type Rack { mine: List<Entry>, hers: List<Entry> }
   claim is_group(@mine, true) and is_group(@hers, false)
   // allow(slow-guard): the claim above has already limited each group to four.
   claim every my in @mine {
@@ -39,7 +39,7 @@ spec fn only_newer_of_mine_displace(before: [Entry], after: [Entry]) -> Bool {
   }
 }
 
-pub fn Rack.new() -> Rack { Rack {} }
+pub fn Rack.new() -> Rack { Rack { mine: [], hers: [] } }
 
 // Returns none if the text is damaged.
 pub fn Rack.read(text: Str) -> Rack? {

@@ -260,6 +260,7 @@ test "a damaged rack is emptied, the tooth is kept, and the next run is saved" {
     sound[..sound.size / 2],
     "",
     "[]",
+    sound.replace(`"mine":`, `"mime":`),
     sound.replace(`"number":2`, `"number":1`),
     sound.replace(`"number":2`, `"number":-2`),
     sound.replace(`"number":2`, `"number":9007199254740991`),
