@@ -5,7 +5,7 @@ import shading { Vec2, direction, mix, vec2 }
 import ./bike { Bike }
 import ./clod { Clod }
 import ./flight { Flight, gravity }
-import ./grain { Grain }
+import ./grain { Grain, Soil, soaked }
 import ./grains { Grains, keeps_every_soil }
 import ./surface { slot_count }
 import ./tooth { slick }
@@ -25,7 +25,10 @@ const knock = 1_000_000
 pub fn slot_at(bike: Bike, place: Vec2) -> Int? {
   (arm, heading) = (place - bike.rear.hub, bike.heading())
   if not (inner_radius <= arm.length() <= outer_radius) { return none }
-  angle = heading.cross(arm).atan2(heading.dot(arm))
+  slot_toward(heading.cross(arm).atan2(heading.dot(arm)))
+}
+
+fn slot_toward(angle: F32) -> Int? {
   ((angle - first_angle) / (last_angle - first_angle) * F32(slot_count)).floor()
     .to_int(0, slot_count - 1)
 }
@@ -47,6 +50,30 @@ fn splat_of(slot: Int, grain: Grain) -> Splat {
   angle = mix(first_angle, last_angle, (F32(slot) + 0.5) / F32(slot_count))
   radius = mix(inner_radius + 0.5, outer_radius - 1.5, (F32(grain.mark) / 255).pow(1.5))
   Splat { at: direction(angle) * radius, grain }
+}
+
+// A splat as one number, whose digits are its slot, soil, dampness and mark. It takes a twelfth of
+// the room to save.
+pub type Spot = Int where 0 <= it < slot_count * soils * dampnesses * marks
+
+const soils = Soil.all.size
+const dampnesses = soaked + 1
+const marks = 256
+
+pub fn spot_of(splat: Splat) -> Spot {
+  slot = slot_toward(splat.at.y.atan2(splat.at.x)) else panic("a splat is on the fender")
+  Grain { soil, dampness, mark } = splat.grain
+  ((slot * soils + Int(soil)) * dampnesses + dampness) * marks + mark
+}
+
+pub fn splat_at(spot: Spot) -> Splat {
+  grain = Grain {
+    soil: Soil.all[spot / (dampnesses * marks) % soils],
+    dampness: spot / marks % dampnesses,
+    mark: u8(spot % marks),
+  }
+
+  splat_of(spot / (soils * dampnesses * marks), grain)
 }
 
 pub fn spatter(grains: Grains) -> List<Splat> {

@@ -47,3 +47,14 @@ expect left_hanging(Grain { soil: :loam, dampness: 1 }, 1) == 1
 expect left_hanging(Grain { soil: :gravel, dampness: 3 }, 1) == 0
 expect left_hanging(Grain { soil: :clay, dampness: 1 }, 3) == 3
 expect left_hanging(Grain { soil: :clay, dampness: 1 }, 4) == 0
+
+test "any grain in any slot comes back from its spot just as it was" {
+  for slot in 0..slot_count {
+    for mark in 0..256 {
+      for soil in Soil.all {
+        splat = splat_of(slot, Grain { soil, dampness: (slot + mark) % 11, mark: u8(mark) })
+        expect splat_at(spot_of(splat)) == splat
+      }
+    }
+  }
+}
