@@ -1,5 +1,6 @@
 // The world, with someone to ride through it and a camera to watch.
 import shading
+import ./bike { spinning_slip }
 import ./camera { Camera }
 import ./pilot { Pilot }
 import ./tooth { Tooth }
@@ -19,3 +20,5 @@ pub fn Outing.step(edit self, hand: F32?, is_close: Bool) {
   @camera.follow(@world.bike, is_close, step_seconds)
   @slip = shading.mix(@slip, @world.bike.slip(), step_seconds * 3)
 }
+
+pub fn Outing.is_spinning(self) -> Bool { @slip > spinning_slip * 2 }

@@ -18,6 +18,11 @@ pub fn Tooth.tallest(self) -> KnobHeight { @heights.max() else 0 }
 
 pub fn Tooth.height_at(self, sector: Int) -> KnobHeight { @heights[sector.floor_mod(tooth_width)] }
 
+// How many grains fit on a whole tire, below its tallest knob.
+pub fn Tooth.groove_room(self) -> Int {
+  (@tallest() * tooth_width - @heights.sum()) * (sector_count / tooth_width)
+}
+
 // A place that the knife passes through. Its sector may be in a neighboring tooth.
 pub data Cut { sector: Int, height: KnobHeight }
 

@@ -38,6 +38,17 @@ pub fn Wheel.tallest_outline(self, grains: Grains) -> Size {
   tallest
 }
 
+// Mud that stands above the tallest knob isn't in a groove.
+pub fn Wheel.mud_in_grooves(self, grains: Grains) -> Int {
+  tallest = @tooth.tallest()
+  var mud = 0
+  for sector in 0..sector_count {
+    mud += min(@outline(grains, sector), tallest) - @tooth.height_at(sector)
+  }
+
+  mud
+}
+
 pub fn Wheel.outward(self, sector: Int) -> Vec2 {
   direction(-(F32(sector) + 0.5) * sector_angle - @angle)
 }

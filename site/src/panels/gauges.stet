@@ -1,5 +1,5 @@
 // What the page says about the ride: where the grains are, and how the throttle and tire are doing.
-import ../bike { spinning_slip, top_rim_speed }
+import ../bike { top_rim_speed }
 import ../grains { Tally }
 import ../outing { Outing }
 import ../run { Run }
@@ -26,7 +26,7 @@ pub fn Readings.of(outing: Outing) -> Readings {
     tally: outing.world.grains.tally(),
     throttle: outing.pilot.throttle,
     speed: (bike.speed() / top_rim_speed).clamp(0, 1),
-    traction: if outing.slip > spinning_slip * 2 { :spinning } else { :gripping },
+    traction: if outing.is_spinning() { :spinning } else { :gripping },
     is_riding_alone: outing.pilot.is_riding_alone(),
     run: outing.world.run,
     share_ridden: outing.world.share_ridden(),
