@@ -33,13 +33,22 @@ fn is_possible(tooth: Tooth, outcome: Outcome, splits: [Split]) -> Bool {
     :bogged(share) => 1 <= splits.size <= trail.stretches.size and 0 <= share <= 1
   }
 
-  fits_trail
-    and splits.all(it => {
-      it.steps > 0 and it.steps_spinning <= it.steps and it.mud <= tooth.groove_room() * it.steps
-    })
+  fits_trail and splits.all(it => {
+    it.steps > 0 and it.steps_spinning <= it.steps and it.mud <= tooth.groove_room() * it.steps
+  })
 }
 
 pub fn Report.steps(self) -> Int { @splits.sum(it => Int(it.steps)) }
+
+// A lap beats a slower one and any bog, and a bog beats one that didn't get as far.
+pub fn Report.beats(self, other: Report) -> Bool {
+  match (@outcome, other.outcome) {
+    (:lapped, :lapped) => @steps() < other.steps()
+    (:lapped, :bogged(_)) => true
+    (:bogged(_), :lapped) => false
+    (:bogged(share), :bogged(other_share)) => share > other_share
+  }
+}
 
 pub fn Split.spinning(self) -> F32 { F32(@steps_spinning) / F32(@steps) }
 
