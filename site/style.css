@@ -1,7 +1,7 @@
 @import "stet/look";
 @palette { color: #e08a4c; gray: warm }
 
-:root { --font-size: 14px; --cream: #fbf6e6; --clay: #c8703f; --sun: #f5b82a; --edge: 14px; }
+:root { --font-size: 14px; --cream: #fbf6e6; --clay: #c8703f; --sun: #f5b82a; --edge: 14px; --beside-rack: 340px; }
 html, body { margin: 0; height: 100%; overflow: hidden; background: #1c1412; }
 main { color: var(--cream); user-select: none; -webkit-user-select: none; }
 canvas { position: fixed; inset: 0; width: 100%; height: 100%; touch-action: none; cursor: ew-resize; }
@@ -49,7 +49,7 @@ header .segmented button { flex: 1; padding-inline: 0; }
 
 /* The logbook */
 .rack {
-  position: fixed; right: var(--edge); bottom: 44px; max-width: calc(58% - var(--edge)); margin: 0; padding: 14px 0 0;
+  position: fixed; right: var(--edge); bottom: 44px; max-width: min(58% - var(--edge), 100% - var(--beside-rack)); margin: 0; padding: 14px 0 0;
   display: flex; flex-direction: row-reverse; gap: 8px; overflow-x: auto; scrollbar-width: thin; list-style: none;
   pointer-events: none;
 }
@@ -71,7 +71,14 @@ header .segmented button { flex: 1; padding-inline: 0; }
 .progress .loam { fill: #86683f; }
 .progress .gravel { fill: #a5a39d; }
 .progress .water { fill: #86c3c8; }
-.toasts { --toasts-inset: auto auto 60px var(--edge); }
+.toasts { --toasts-inset: auto auto 96px var(--edge); }
+
+/* The controls for a trial lie over the earth, below the bike. */
+.trials {
+  position: fixed; left: var(--edge); bottom: 44px; display: flex; gap: 6px; padding: 6px;
+  border-radius: 10px; background: rgb(22 38 40 / 0.9);
+}
+.trials > * { width: auto; height: 28px; min-height: 0; padding-block: 0; font-size: inherit; }
 
 /* A press goes through the rack to the throttle, unless the rack needs it for scrolling. */
 @media (max-width: 1230px), (max-height: 520px) {

@@ -9,11 +9,12 @@ import ./draw/scene
 import ./fender
 import ./grains { Grains }
 import ./hand { Hand }
-import ./outing { Outing }
 import ./panels/gauges { GrainCount, Readings, Throttle }
 import ./panels/logbook { Progress, Records }
+import ./panels/trials { TrialControls }
 import ./panels/workbench { Workbench }
 import ./run { Record }
+import ./session { Session }
 import ./world { World, step_seconds }
 
 // Grains are only made when a world begins.
@@ -58,7 +59,7 @@ task find_gpu {
 task play {
   run while @screen is some(canvas)
 
-  var outing = Outing(workbench.carved)
+  var session = Session(workbench.carved)
   var last_frame = await Window.next_frame(), unspent = step_seconds / 4
   loop {
     now = await Window.next_frame()
@@ -66,20 +67,32 @@ task play {
     // Steps are all the same length. A hidden tab gets no frames, so the gap is limited.
     unspent = min(unspent + F32(now - last_frame) / 1000, 4.25 * step_seconds)
     last_frame = now
-    outing.world.fit(workbench.carved)
-    if replace(edit @starts_over, false) { outing.world.end_run(:abandoned) }
+    session.fit(workbench.carved)
+    if replace(edit @starts_over, false) { session.start_over(trials.under_way) }
+    if trials.under_way is none { session.leave_trial() }
     while unspent >= step_seconds {
-      outing.step(@hand.throttle(), @is_close)
+      if session.step(@hand.throttle(), @is_close) is some(_) { trials.end() }
       unspent -= step_seconds
     }
 
-    @readings = Readings.of(outing)
-    for record in outing.world.collect_records() { report(record) }
+    @readings = Readings.of(session)
+    for record in session.collect_records() { report(record) }
     if @has_gpu == true {
       graphics.resize_to_display(canvas, most_pixels: 2_600_000)
-      scene.draw(outing.world, outing.camera, canvas)
+      outing = session.shown()
+      scene.draw(outing.world, outing.camera, canvas, is_trial: session.is_trial())
     }
   }
+}
+
+fn restart() {
+  trials.end()
+  @starts_over = true
+}
+
+fn begin_trial() {
+  trials.begin()
+  @starts_over = true
 }
 
 fn report(record: Record) {
@@ -110,17 +123,18 @@ view Page() {
     <aside class="panel">
       if @readings is some(readings) {
         <GrainCount tally={readings.tally}/>
-        <Progress seconds={readings.run.seconds} share={readings.share_ridden}/>
+        <Progress seconds={readings.run.seconds} share={readings.share_ridden} is_trial={readings.is_trial}/>
       }
       <div class="row">
         <button class="small" aria-pressed={@is_close} on.click={@is_close = not @is_close}>
           <Icon name={icons.zoom_in}/>"Close-up"
         </button>
-        <button class="small" on.click={@starts_over = true}>
+        <button class="small" on.click={restart()}>
           <Icon name={icons.rotate_ccw}/>"Restart"
         </button>
       </div>
     </aside>
+    <TrialControls on.trial={begin_trial()}/>
     <Records/>
     if @readings is some(readings) {
       <Throttle readings={readings}/>

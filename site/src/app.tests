@@ -4,6 +4,7 @@ import test_tabs { BrowserTab, TestColor, css, open_blank_tab, wait }
 import ./fender
 import ./grain { Soil }
 import ./grains { Grains }
+import ./outing { Outing }
 import ./tooth
 import ./trail
 

@@ -1,5 +1,6 @@
 // A trial is one tooth's ride at one throttle. It has a world of its own, which begins as on a
 // first visit, so nothing that was ridden before can change its report.
+import ./camera { Camera }
 import ./fender
 import ./outing { Outing }
 import ./report { Level, Report, Split }
@@ -11,7 +12,12 @@ pub data Setup { tooth: Tooth, level: Level }
 // The last of the `splits` is for the furthest stretch that the rear hub has reached.
 pub type Trial { setup: Setup, pub readonly outing: Outing, splits: List<Split> = [] }
 
-pub fn Trial.new(setup: Setup) -> Trial { Trial { setup, outing: Outing(setup.tooth) } }
+// It takes over the camera that was watching her, if there is one.
+pub fn Trial.new(setup: Setup, camera: Camera? = none) -> Trial {
+  var outing = Outing(setup.tooth)
+  if camera is some(watching) { outing.camera = watching }
+  Trial { setup, outing }
+}
 
 // Returns the report once she has lapped or bogged down, and the trial is then spent.
 pub fn Trial.step(edit self, is_close: Bool) -> Report? {

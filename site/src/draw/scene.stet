@@ -15,7 +15,7 @@ import ./sketch { Sketch }
 import ./specks { Specks }
 import ./wheels
 
-pub fn draw(world: World, camera: Camera, canvas: HTMLCanvasElement) {
+pub fn draw(world: World, camera: Camera, canvas: HTMLCanvasElement, is_trial: Bool) {
   var picture = Frame.new(canvas)
   shot = camera.shot(world.bike, vec2(F32(picture.width), F32(picture.height)), F32(world.time))
   specks = specks_in(world, shot)
@@ -33,14 +33,14 @@ pub fn draw(world: World, camera: Camera, canvas: HTMLCanvasElement) {
     specks.draw(edit pass, mud, shot)
     before_wheels(world, shot).draw(edit pass, shot)
     puddles.draw_spray(edit pass, world)
-    fade_in(edit pass, world)
+    if world.has_walked_back or is_trial { fade_in(edit pass, world) }
   })
 }
 
-// A run that begins at rest comes out of the mist, which hides the jump back to the trailhead.
+// A ride that begins at rest comes out of the mist, which hides the jump back to the trailhead.
 fn fade_in(edit pass: RenderPass, world: World) {
   thickness = smoothstep(0.7, 0, world.run.seconds)
-  if world.has_walked_back and thickness > 0 {
+  if thickness > 0 {
     pass.fill_with_alpha(:alpha, _ => forest.mist.with_alpha(thickness))
   }
 }

@@ -1,8 +1,8 @@
 // What the page says about the ride: where the grains are, and how the throttle and tire are doing.
 import ../bike { top_rim_speed }
 import ../grains { Tally }
-import ../outing { Outing }
 import ../run { Run }
+import ../session { Session }
 
 // `speed` is on the throttle's scale, so the gap between the two is what's lost to slip and effort.
 pub data Readings {
@@ -11,6 +11,7 @@ pub data Readings {
   speed: F32,
   traction: Traction,
   is_riding_alone: Bool,
+  is_trial: Bool,
   run: Run,
   share_ridden: F32,
 }
@@ -20,7 +21,8 @@ pub table Traction | label: Str {
   spinning         | "Spinning"
 }
 
-pub fn Readings.of(outing: Outing) -> Readings {
+pub fn Readings.of(session: Session) -> Readings {
+  outing = session.shown()
   bike = outing.world.bike
   Readings {
     tally: outing.world.grains.tally(),
@@ -28,6 +30,7 @@ pub fn Readings.of(outing: Outing) -> Readings {
     speed: (bike.speed() / top_rim_speed).clamp(0, 1),
     traction: if outing.is_spinning() { :spinning } else { :gripping },
     is_riding_alone: outing.pilot.is_riding_alone(),
+    is_trial: session.is_trial(),
     run: outing.world.run,
     share_ridden: outing.world.share_ridden(),
   }
@@ -59,7 +62,9 @@ pub view Throttle(readings: Readings) {
       <span class="traction {readings.traction.name}">{readings.traction.label}</span>
     </p>
     <p class="hint">
-      if readings.is_riding_alone {
+      if readings.is_trial {
+        "This is a trial, so the throttle is held for you."
+      } else if readings.is_riding_alone {
         "Press and hold to take over. Further right is faster."
       } else {
         "Further right is faster. Let go to coast."

@@ -77,7 +77,8 @@ const map_scale = 20
 
 fn map_y(height: Int) -> F64 { 30.0 - F64(height) * 0.27 }
 
-pub view Progress(seconds: F32, share: F32) {
+pub view Progress(seconds: F32, share: F32, is_trial: Bool) {
+  name = if is_trial { "Trial" } else { "Run {@saved.value.next_number()}" }
   column = trail.column_at(trailhead + share * trail.length) % column_count
 
   <div class="progress">
@@ -89,7 +90,7 @@ pub view Progress(seconds: F32, share: F32) {
         r="3.6"
       />
     </svg>
-    <p>"Run {@saved.value.next_number()}: {seconds.to_fixed(1)} s"</p>
+    <p>"{name}: {seconds.to_fixed(1)} s"</p>
   </div>
 }
 

@@ -1,0 +1,104 @@
+import test_tabs { BrowserTab, css, open_blank_tab, wait }
+
+with test_tabs
+
+// Each 50 ms is one frame, and three of the world's steps.
+pub fn visit() -> BrowserTab {
+  tab = open_blank_tab()
+  tab.set_frame_rate(20)
+  tab.visit("/")
+  wait(10ms)
+  tab
+}
+
+pub fn choose_throttle(tab: BrowserTab, level: Int) {
+  tab.type("Throttle for the next trial", "Throttle {level}")
+}
+
+// The trial begins on the next frame.
+pub fn begin_trial(tab: BrowserTab) {
+  tab.click("Trial")
+  wait(50ms)
+}
+
+pub fn progress(tab: BrowserTab) -> Text { tab.texts(css(".progress p"))[0] }
+
+pub fn tally(tab: BrowserTab) -> List<Text> { tab.texts(css(".tally dd")) }
+
+// The numbers of the runs on the rack, in its order.
+pub fn runs(tab: BrowserTab) -> List<Text> {
+  tab.texts(css(".rack small")).map(it => Text(it.cut(',').0))
+}
+
+test "Trial ends the run, and rides the chosen throttle whatever is pressed or chosen meanwhile" {
+  tab = visit()
+  expect tab.value("Throttle for the next trial") == "7"
+  tab.key_down("9")
+  wait(3s)
+  choose_throttle(tab, 4)
+  begin_trial(tab)
+  expect tab.texts(css(".rack strong")) == ["Quit at 8%"]
+    and not tab.has_text(css(".rack"), "alone")
+  expect tab.is_visible("This is a trial, so the throttle is held for you.")
+
+  tab.key_up("9")
+  tab.key_down("1")
+  choose_throttle(tab, 8)
+  wait(2950ms)
+  expect progress(tab) == "Trial: 3.0 s" and tab.is_visible("Throttle 44%")
+  during = tally(tab)
+
+  // A first visit is just the same after three seconds on that key.
+  other = open_blank_tab(browser: "other")
+  other.set_frame_rate(20)
+  other.visit("/")
+  other.key_down("4")
+  wait(3010ms)
+  expect progress(other) == "Run 1: 3.0 s" and tally(other) == during and during[4] == "108,348"
+}
+
+test "pressing Trial again begins it afresh, with the throttle that's chosen now" {
+  tab = visit()
+  begin_trial(tab)
+  wait(2s)
+  choose_throttle(tab, 2)
+  begin_trial(tab)
+  wait(950ms)
+  expect progress(tab) == "Trial: 1.0 s" and tab.is_visible("Throttle 22%")
+  expect runs(tab) == ["Run 1"]
+}
+
+type Interruption = restart | pattern | cut | there_and_back | other_tab
+
+test "Restart or any change of tooth calls a trial off, and a run begins at the trailhead" {
+  interruption = each(Interruption.all)
+  (tab, other) = (visit(), visit())
+  begin_trial(tab)
+  at_trailhead = tab.attribute(css(".progress circle"), "cx")
+  wait(2s)
+  expect tab.attribute(css(".progress circle"), "cx") != at_trailhead
+
+  match interruption {
+    :restart => tab.click("Restart")
+    :pattern => tab.click("Scoop")
+    :cut => tab.press_in(css(".carving"), "up")
+    :there_and_back => for key in ["up", "down"] { tab.press_in(css(".carving"), key) }
+    :other_tab => other.click("Scoop")
+  }
+
+  wait(50ms)
+  expect tab.attribute(css(".progress circle"), "cx") == at_trailhead
+  tab.key_down("3")
+  wait(950ms)
+  expect progress(tab) == "Run 2: 1.0 s" and tab.is_visible("Throttle 33%")
+  expect runs(tab) == ["Run 1"] and tally(tab)[4] == "108,348"
+}
+
+test "choosing the tooth that's already fitted doesn't call a trial off" {
+  tab = visit()
+  tab.click("Scoop")
+  begin_trial(tab)
+  tab.click("Scoop")
+  wait(950ms)
+  expect progress(tab) == "Trial: 1.0 s"
+}
