@@ -56,7 +56,7 @@ header .segmented button { flex: 1; padding-inline: 0; }
 .rack li { position: relative; flex: none; width: 168px; height: 80px; margin: 0; border-radius: 10px; background: rgb(22 38 40 / 0.9); }
 .rack li > * { position: absolute; right: 10px; line-height: 1.2; }
 .rack .fender { left: 6px; top: 5px; width: 112px; }
-.rack .fender path { fill: none; stroke: var(--cream); stroke-linecap: round; }
+.fender path { fill: none; stroke: var(--cream); stroke-linecap: round; }
 .rack .tread { top: 12px; width: 42px; fill: #c4d3cf; }
 .rack strong { bottom: 22px; }
 .rack small { bottom: 7px; color: #c4d3cf; font-size: 12px; }
@@ -79,6 +79,29 @@ header .segmented button { flex: 1; padding-inline: 0; }
   border-radius: 10px; background: rgb(22 38 40 / 0.9);
 }
 .trials > * { width: auto; height: 28px; min-height: 0; padding-block: 0; font-size: inherit; }
+
+/* The board and the report */
+dialog.results { width: 600px; max-width: calc(100% - 2 * var(--edge)); max-height: calc(100% - 2 * var(--edge)); overflow-y: auto; }
+.results .heading { display: flex; align-items: center; justify-content: space-between; gap: 8px; }
+.results :is(h2, p, figure) { margin: 0; }
+.results .tread { width: 63px; fill: #c4d3cf; }
+.results td { font-variant-numeric: tabular-nums; }
+.summary { display: flex; align-items: center; justify-content: space-between; gap: 12px; }
+.summary .verdict { display: grid; gap: 2px; }
+.summary strong { font-size: 1.25em; }
+.summary figure { flex: none; text-align: center; }
+.summary .fender { width: 120px; margin: auto; display: block; }
+.summary :is(.place, figcaption) { color: #c4d3cf; font-size: inherit; margin: 0; }
+.soil { padding-left: 6px; border-left: 5px solid; }
+.soil.clay { border-color: var(--clay); }
+.soil.loam { border-color: #86683f; }
+.soil.gravel { border-color: #a5a39d; }
+.results .lost { color: #ff8f7d; }
+.results .gained { color: #8fdca6; }
+.results .spinning { color: var(--sun); }
+.results .packed { color: var(--clay); }
+.meter { height: 6px; margin-top: 2px; border-radius: 3px; background: #ffffff1a; overflow: hidden; }
+.meter div { height: 100%; background: currentColor; }
 
 /* A press goes through the rack to the throttle, unless the rack needs it for scrolling. */
 @media (max-width: 1230px), (max-height: 520px) {

@@ -11,6 +11,7 @@ import ./grains { Grains }
 import ./hand { Hand }
 import ./panels/gauges { GrainCount, Readings, Throttle }
 import ./panels/logbook { Progress, Records }
+import ./panels/results { Results }
 import ./panels/trials { TrialControls }
 import ./panels/workbench { Workbench }
 import ./run { Record }
@@ -71,7 +72,7 @@ task play {
     if replace(edit @starts_over, false) { session.start_over(trials.under_way) }
     if trials.under_way is none { session.leave_trial() }
     while unspent >= step_seconds {
-      if session.step(@hand.throttle(), @is_close) is some(_) { trials.end() }
+      if session.step(@hand.throttle(), @is_close) is some(found) { trials.finish(found) }
       unspent -= step_seconds
     }
 
@@ -139,6 +140,7 @@ view Page() {
     if @readings is some(readings) {
       <Throttle readings={readings}/>
     }
+    <Results/>
     <toasts.ToastList/>
     if @has_gpu == false {
       <p class="alert" role="alert">"This page needs WebGPU to show the ride."</p>

@@ -50,6 +50,19 @@ pub fn Report.beats(self, other: Report) -> Bool {
   }
 }
 
+// The stretch where she bogged, counting from 0.
+pub fn Report.bogged_in(self) -> Int? { if @outcome == :lapped { none } else { @splits.size - 1 } }
+
+fn Report.steps_through(self, stretch: Int) -> Int? {
+  if @bogged_in() == stretch { return none }
+  Int((try @splits.get(stretch)).steps)
+}
+
+// This is below zero for a gain, and none unless both of them got through the stretch.
+pub fn Report.steps_lost_to(self, leader: Report, stretch: Int) -> Int? {
+  (try @steps_through(stretch)) - (try leader.steps_through(stretch))
+}
+
 pub fn Split.spinning(self) -> F32 { F32(@steps_spinning) / F32(@steps) }
 
 // The mean share of the groove room that held mud, unless the tooth has none.

@@ -51,7 +51,7 @@ pub view Records() {
 }
 
 // In an SVG, y runs down.
-view Fender(spatter: [Splat]) {
+pub view Fender(spatter: [Splat]) {
   radius = (inner_radius + outer_radius) / 2
   (front, back) = (direction(first_angle + 0.06) * radius, direction(last_angle - 0.06) * radius)
 

@@ -1,6 +1,7 @@
 // The controls for a trial.
-import ../report { Level }
+import ../report { Level, Report }
 import ../trial { Setup }
+import ./results
 import ./workbench
 
 // The throttle for the next trial.
@@ -13,6 +14,11 @@ pub fn begin() {
 }
 
 pub fn end() { @under_way = none }
+
+pub fn finish(report: Report) {
+  end()
+  results.keep(report)
+}
 
 // This doesn't wait for a frame, so it also sees a tooth that's changed and soon changed back.
 task call_off_for_a_new_tooth {

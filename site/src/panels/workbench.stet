@@ -21,6 +21,10 @@ table Pattern | label: Str | tooth: Tooth {
 live saved = storage.slot("bench", Bench {})
 pub live carved = @saved.value.fitted
 
+pub fn name_of(tooth: Tooth) -> Str {
+  Pattern.all.first_where(it => it.tooth == tooth)?.label else "Carved"
+}
+
 pub view Workbench() {
   <Carving/>
   <div class="segmented" role="group" aria-label="Patterns to start from">

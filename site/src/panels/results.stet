@@ -1,0 +1,164 @@
+// What the trials have found: the boards, and the report of any one trial.
+import fields
+import icons { Icon }
+import storage
+import extra/data_table
+import widgets/dialog
+import ../board { Boards }
+import ../fender
+import ../grain { Soil }
+import ../report { Report, Split }
+import ../trail
+import ../world { steps_per_second }
+import ./gauges { percent }
+import ./logbook { Fender }
+import ./workbench { Tread }
+
+// They have a slot of their own, so that damage to them can't cost her the rack or the tooth.
+live saved = storage.slot("boards", Boards())
+
+var open_report: Report? = none
+
+pub fn keep(report: Report) {
+  @saved.change(it => it.add(report))
+  @open_report = report
+}
+
+pub view Results() {
+  if @open_report is some(report) {
+    <dialog.Dialog class="results" aria-label="Report" on.close={@open_report = none}>
+      <TrialReport report={report}/>
+    </dialog.Dialog>
+  }
+}
+
+// A time that's halfway between two tenths is rounded down.
+fn seconds(steps: Int) -> Text {
+  tenths = (steps * 10 + steps_per_second / 2 - 1) / steps_per_second
+  "{tenths / 10}.{tenths % 10} s"
+}
+
+fn verdict(report: Report) -> Text {
+  match report.outcome {
+    :lapped => "Lap in {seconds(report.steps())}"
+    :bogged(share) => "Bogged at {percent(share)}%"
+  }
+}
+
+view Heading(title: Str, on.close) {
+  <div class="heading">
+    <h2>{title}</h2>
+    <button class="icon ghost" aria-label="Close" on.click={on.close()}>
+      <Icon name={icons.x}/>
+    </button>
+  </div>
+}
+
+view TrialReport(report: Report) {
+  live place = @saved.value.place_of(report.tooth, report.level)
+  live leader = if @place == 1 { none } else { @saved.value.rows(report.level).first() }
+
+  <Heading
+    title="{workbench.name_of(report.tooth)} at throttle {report.level}"
+    on.close={@open_report = none}
+  />
+  <div class="summary">
+    <div class="verdict">
+      <Tread carved={report.tooth}/>
+      <strong>
+        {verdict(report)}
+        if report.outcome is :bogged(_) { ", after {seconds(report.steps())}" }
+      </strong>
+      <p class="place">
+        match @place {
+          some(1) => "Leads the board"
+          some(number) => "Number {number} on the board"
+          none => "Missed the board"
+        }
+      </p>
+    </div>
+    <figure>
+      <Fender spatter={report.spots.map(fender.splat_at)}/>
+      <figcaption>"{report.spots.size.with_noun("grain", "grains")} on the fender"</figcaption>
+    </figure>
+  </div>
+  <Stretches report={report} leader={@leader}/>
+}
+
+// One row of a report. `number` counts the trail's stretches from 0.
+data Line { number: Int }
+Line is fields.Fields
+
+fn plain_column(field: Str, label: Str) -> data_table.Column {
+  data_table.column(field, label, sortable: false, has_data: false)
+}
+
+fn stretch_columns(leader: Report?) -> List<data_table.Column> {
+  var columns: List<data_table.Column> = [
+    plain_column("soil", "Stretch"),
+    plain_column("time", "Time"),
+    plain_column("spinning", "Spinning"),
+    plain_column("packed", "Packed"),
+  ]
+
+  if leader is some(ahead) {
+    columns.push(plain_column("gap", "Against {workbench.name_of(ahead.tooth)}"))
+  }
+
+  columns
+}
+
+view Stretches(report: Report, leader: Report?) {
+  live columns = stretch_columns(leader)
+  live lines = List.filled_by(trail.stretches.size, number => Line { number })
+  live table = data_table.table(@lines, line => "{line.number}", @columns)
+
+  <data_table.Table
+    table={@table}
+    label="The stretches, in the order ridden"
+    cards={false}
+    class="stretches"
+  >
+    view cell(line, field) {
+      if field == "soil" {
+        soil = trail.stretches[line.number].soil
+        <span class="soil {soil.name}">{soil_label(soil)}</span>
+        if report.bogged_in() == line.number { " " <span class="badge danger">"Bogged"</span> }
+      } else if report.splits.get(line.number) is some(split) {
+        match field {
+          "time" => "{seconds(split.steps)}"
+          "spinning" => <Share share={split.spinning()} kind="spinning"/>
+          "packed" => if split.packed(report.tooth) is some(share) {
+            <Share share={share} kind="packed"/>
+          } else {
+            "–"
+          }
+          else => if leader is some(ahead)
+              and report.steps_lost_to(ahead, line.number) is some(steps) {
+            <Gap steps={steps}/>
+          }
+        }
+      }
+    }
+  </data_table.Table>
+}
+
+fn soil_label(soil: Soil) -> Text { soil.name[..1].upper_ascii() + soil.name[1..] }
+
+view Share(share: F32, kind: Literal) {
+  "{percent(share)}%"
+  <div class="meter {kind}"><div style.width="{percent(share)}%"></div></div>
+}
+
+// The bar is full at this many steps.
+const widest_gap = 3 * steps_per_second
+
+view Gap(steps: Int) {
+  time = seconds(steps.abs())
+  way: Literal = if steps > 0 { "lost" } else { "gained" }
+
+  if time == seconds(0) { {time} } else { <span class={way}>"{time} {way}"</span> }
+  <div class="meter {way}">
+    <div style.width="{min(steps.abs() * 100 / widest_gap, 100)}%"></div>
+  </div>
+}
