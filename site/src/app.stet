@@ -3,6 +3,7 @@ import browser
 import gpu
 import graphics
 import icons { Icon }
+import site
 import widgets/toasts
 import ./clogging
 import ./draw/scene
@@ -17,6 +18,8 @@ import ./panels/workbench { Workbench }
 import ./run { Record }
 import ./session { Session }
 import ./world { World, step_seconds }
+
+const config = site.Config { wasm: ["site/src/trial"] }
 
 // Grains are only made when a world begins.
 claim never uses Grains.new except [World.new]

@@ -1,5 +1,5 @@
-import test_tabs { BrowserTab, css, wait }
-import ./trials { begin_trial, progress, runs, tally, visit }
+import test_tabs { BrowserTab, css, open_blank_tab, wait }
+import ./trials { begin_trial, choose_throttle, progress, runs, skip, tally, visit }
 
 with test_tabs
 
@@ -38,4 +38,58 @@ test "Block's first trial leads the board, and isn't a run" {
   wait(1s)
   expect tab.count(css("dialog")) == 0 and runs(tab) == ["Run 1"]
   expect progress(tab) == "Run 2: 1.0 s" and tally(tab)[4] == "108,348"
+}
+
+// This leaves its report open.
+fn try_out(tab: BrowserTab, pattern: Str) {
+  tab.click(pattern)
+  begin_trial(tab)
+  skip(tab)
+}
+
+test "Block's report is the same after other riding, a held key, Close-up and Skip" {
+  set_time_limit(8m)
+  tab = visit()
+  tab.click("File")
+  tab.key_down("5")
+  wait(1m)
+  tab.key_up("5")
+  tab.key_down("9")
+  expect test_tabs.becomes_true(10s, () => tab.is_visible("Spinning"))
+  tab.key_up("9")
+
+  tab.click("Block")
+  begin_trial(tab)
+  tab.key_down("1")
+  wait(10s)
+  tab.key_up("1")
+  tab.click("Close-up")
+  skip(tab)
+  expect_block_at_seven(tab)
+  expect tally(tab)[4] == "108,348"
+
+  boards = tab.stored(:local, "boards")
+  tab.click("Close")
+  try_out(tab, "Block")
+  expect_block_at_seven(tab)
+  expect tab.stored(:local, "boards") == boards
+}
+
+test "a trial saves the same report, to the grain, whether it's skipped or watched at any rate" {
+  set_time_limit(8m)
+  (pattern, level, rate) = each(("Scoop", 9, 7), ("Spike", 8, 144))
+  skipped = visit()
+  choose_throttle(skipped, level)
+  try_out(skipped, pattern)
+  boards = skipped.stored(:local, "boards") else panic("the report has been saved")
+  skipped.close()
+
+  watched = open_blank_tab(browser: "other")
+  watched.set_frame_rate(rate)
+  watched.visit("/")
+  watched.click(pattern)
+  choose_throttle(watched, level)
+  watched.click("Trial")
+  expect test_tabs.becomes_true(2m, () => watched.count(css("dialog")) == 1)
+  expect watched.stored(:local, "boards") == boards
 }

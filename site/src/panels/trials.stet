@@ -1,4 +1,6 @@
 // The controls for a trial.
+import worker
+import widgets/toasts
 import ../report { Level, Report }
 import ../trial { Setup }
 import ./results
@@ -8,12 +10,13 @@ import ./workbench
 pub var level: Level = 7
 
 pub var under_way: Setup? = none
+var is_skipping = false
 
 pub fn begin() {
-  @under_way = Setup { tooth: workbench.carved, level: @level }
+  (@under_way, @is_skipping) = (Setup { tooth: workbench.carved, level: @level }, false)
 }
 
-pub fn end() { @under_way = none }
+pub fn end() { (@under_way, @is_skipping) = (none, false) }
 
 pub fn finish(report: Report) {
   end()
@@ -27,10 +30,26 @@ task call_off_for_a_new_tooth {
   end()
 }
 
+// The same trial is ridden from its start on another core. The one on the screen goes on meanwhile,
+// and this stops if that ends first, or is called off.
+task skip_to_the_end {
+  run while @is_skipping and @under_way is some(setup)
+
+  if await worker.run(() => trial.unwatched(setup)) is some(report) {
+    finish(report)
+  } else {
+    @is_skipping = false
+    toasts.show("Skip couldn't be loaded, so the trial goes on.", kind: :error)
+  }
+}
+
 pub view TrialControls(on.trial) {
   <div class="trials" role="group" aria-label="Trials">
     <LevelChoice label="Throttle for the next trial"/>
     <button class="small primary" on.click={on.trial()}>"Trial"</button>
+    if @under_way is not none {
+      <button class="small" aria-busy={@is_skipping} on.click={@is_skipping = true}>"Skip"</button>
+    }
   </div>
 }
 

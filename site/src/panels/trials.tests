@@ -102,3 +102,19 @@ test "choosing the tooth that's already fitted doesn't call a trial off" {
   wait(950ms)
   expect progress(tab) == "Trial: 1.0 s"
 }
+
+pub fn skip(tab: BrowserTab) {
+  tab.click("Skip")
+  wait(50ms)
+}
+
+test "a skip that hasn't finished gives no result once its trial is called off or begun afresh" {
+  button = each("Restart", "Scoop", "Trial")
+  tab = visit()
+  begin_trial(tab)
+  tab.click("Skip")
+  tab.click(button)
+  wait(1s)
+  expect progress(tab) == (if button == "Trial" { "Trial: 1.0 s" } else { "Run 2: 1.0 s" })
+  expect tab.count(css("dialog")) == 0 and tab.stored(:local, "boards") is none
+}
