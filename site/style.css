@@ -82,10 +82,14 @@ header .segmented button { flex: 1; padding-inline: 0; }
 
 /* The board and the report */
 dialog.results { width: 600px; max-width: calc(100% - 2 * var(--edge)); max-height: calc(100% - 2 * var(--edge)); overflow-y: auto; }
-.results .heading { display: flex; align-items: center; justify-content: space-between; gap: 8px; }
+.results .heading { display: flex; align-items: center; gap: 8px; }
 .results :is(h2, p, figure) { margin: 0; }
+.results h2 { flex: 1; }
 .results .tread { width: 63px; fill: #c4d3cf; }
 .results td { font-variant-numeric: tabular-nums; }
+.results select { width: auto; }
+.board .row-link { display: flex; align-items: center; justify-content: space-between; width: 100%; }
+.entrant { display: flex; align-items: center; gap: 10px; }
 .summary { display: flex; align-items: center; justify-content: space-between; gap: 12px; }
 .summary .verdict { display: grid; gap: 2px; }
 .summary strong { font-size: 1.25em; }

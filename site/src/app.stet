@@ -127,7 +127,11 @@ view Page() {
     <aside class="panel">
       if @readings is some(readings) {
         <GrainCount tally={readings.tally}/>
-        <Progress seconds={readings.run.seconds} share={readings.share_ridden} is_trial={readings.is_trial}/>
+        <Progress
+          seconds={readings.run.seconds}
+          share={readings.share_ridden}
+          is_trial={readings.is_trial}
+        />
       }
       <div class="row">
         <button class="small" aria-pressed={@is_close} on.click={@is_close = not @is_close}>

@@ -51,7 +51,9 @@ pub fn Report.beats(self, other: Report) -> Bool {
 }
 
 // The stretch where she bogged, counting from 0.
-pub fn Report.bogged_in(self) -> Int? { if @outcome == :lapped { none } else { @splits.size - 1 } }
+pub fn Report.bogged_in(self) -> Int? {
+  if @outcome == :lapped { none } else { @splits.size - 1 }
+}
 
 fn Report.steps_through(self, stretch: Int) -> Int? {
   if @bogged_in() == stretch { return none }

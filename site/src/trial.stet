@@ -55,7 +55,8 @@ fn count_step(edit splits: List<Split>, x: F32, is_spinning: Bool, mud: u32) {
   split.mud += mud
 }
 
-// Rides a whole trial with nobody watching. The page runs this as Wasm, which is three times as fast.
+// Rides a whole trial with nobody watching. The page runs this as Wasm, which is three times as
+// fast.
 export fn unwatched(setup: Setup) -> Report {
   var trial = Trial(setup)
   loop {

@@ -12,19 +12,29 @@ import ../trail
 import ../world { steps_per_second }
 import ./gauges { percent }
 import ./logbook { Fender }
+import ./trials { LevelChoice }
 import ./workbench { Tread }
 
 // They have a slot of their own, so that damage to them can't cost her the rack or the tooth.
 live saved = storage.slot("boards", Boards())
 
+var is_board_open = false
 var open_report: Report? = none
+
+pub fn open_board() { @is_board_open = true }
 
 pub fn keep(report: Report) {
   @saved.change(it => it.add(report))
   @open_report = report
 }
 
+// A report opens on top of the board, and closing it goes back there.
 pub view Results() {
+  if @is_board_open {
+    <dialog.Dialog class="results" aria-label="Board" on.close={@is_board_open = false}>
+      <Board/>
+    </dialog.Dialog>
+  }
   if @open_report is some(report) {
     <dialog.Dialog class="results" aria-label="Report" on.close={@open_report = none}>
       <TrialReport report={report}/>
@@ -45,23 +55,75 @@ fn verdict(report: Report) -> Text {
   }
 }
 
-view Heading(title: Str, on.close) {
+// It takes the focus, so that a stray Enter can only close what has just opened.
+view Close(on.close) {
+  <button class="icon ghost" aria-label="Close" autofocus on.click={on.close()}>
+    <Icon name={icons.x}/>
+  </button>
+}
+
+// A row of a table. `number` counts the places on a board, or the trail's stretches, from 0.
+data Line { number: Int }
+Line is fields.Fields
+
+fn lines(count: Size) -> List<Line> { List.filled_by(count, number => Line { number }) }
+
+fn plain_column(field: Str, label: Str) -> data_table.Column {
+  data_table.column(field, label, sortable: false, has_data: false)
+}
+
+view Board() {
+  live rows = @saved.value.rows(trials.level)
+  live columns = [
+    plain_column("place", "Place"), plain_column("tooth", "Tooth"),
+    plain_column("result", "Result"),
+  ]
+  live table = data_table.table(lines(@rows.size), line => "{line.number}", @columns)
+
   <div class="heading">
-    <h2>{title}</h2>
-    <button class="icon ghost" aria-label="Close" on.click={on.close()}>
-      <Icon name={icons.x}/>
-    </button>
+    <h2>"Best teeth"</h2>
+    <LevelChoice label="Throttle"/>
+    <Close on.close={@is_board_open = false}/>
   </div>
+  <data_table.Table
+    table={@table}
+    label="The best teeth at throttle {trials.level}"
+    empty="No tooth has been tried at this throttle."
+    cards={false}
+    class="board"
+  >
+    view cell(line, field) {
+      report = @rows.get(line.number) else return
+      (place, name) = (line.number + 1, workbench.name_of(report.tooth))
+      match field {
+        "place" => "{place}"
+        "tooth" => <span class="entrant"><Tread carved={report.tooth}/>{name}</span>
+        else => <button
+          class="row-link plain"
+          aria-label="Report for number {place}, {name}: {verdict(report)}"
+          on.click={@open_report = report}
+        >
+          {verdict(report)}<Icon name={icons.chevron_right}/>
+        </button>
+      }
+    }
+  </data_table.Table>
+}
+
+fn fit(report: Report) {
+  workbench.fit(report.tooth)
+  (@is_board_open, @open_report) = (false, none)
 }
 
 view TrialReport(report: Report) {
   live place = @saved.value.place_of(report.tooth, report.level)
   live leader = if @place == 1 { none } else { @saved.value.rows(report.level).first() }
 
-  <Heading
-    title="{workbench.name_of(report.tooth)} at throttle {report.level}"
-    on.close={@open_report = none}
-  />
+  <div class="heading">
+    <h2>"{workbench.name_of(report.tooth)} at throttle {report.level}"</h2>
+    <button class="primary" on.click={fit(report)}>"Fit"</button>
+    <Close on.close={@open_report = none}/>
+  </div>
   <div class="summary">
     <div class="verdict">
       <Tread carved={report.tooth}/>
@@ -85,14 +147,6 @@ view TrialReport(report: Report) {
   <Stretches report={report} leader={@leader}/>
 }
 
-// One row of a report. `number` counts the trail's stretches from 0.
-data Line { number: Int }
-Line is fields.Fields
-
-fn plain_column(field: Str, label: Str) -> data_table.Column {
-  data_table.column(field, label, sortable: false, has_data: false)
-}
-
 fn stretch_columns(leader: Report?) -> List<data_table.Column> {
   var columns: List<data_table.Column> = [
     plain_column("soil", "Stretch"),
@@ -110,8 +164,7 @@ fn stretch_columns(leader: Report?) -> List<data_table.Column> {
 
 view Stretches(report: Report, leader: Report?) {
   live columns = stretch_columns(leader)
-  live lines = List.filled_by(trail.stretches.size, number => Line { number })
-  live table = data_table.table(@lines, line => "{line.number}", @columns)
+  live table = data_table.table(lines(trail.stretches.size), line => "{line.number}", @columns)
 
   <data_table.Table
     table={@table}

@@ -47,6 +47,7 @@ pub view TrialControls(on.trial) {
   <div class="trials" role="group" aria-label="Trials">
     <LevelChoice label="Throttle for the next trial"/>
     <button class="small primary" on.click={on.trial()}>"Trial"</button>
+    <button class="small" aria-haspopup="dialog" on.click={results.open_board()}>"Board"</button>
     if @under_way is not none {
       <button class="small" aria-busy={@is_skipping} on.click={@is_skipping = true}>"Skip"</button>
     }
@@ -54,7 +55,7 @@ pub view TrialControls(on.trial) {
 }
 
 // No option begins with its digit, or riding with that key would choose it too.
-view LevelChoice(label: Str) {
+pub view LevelChoice(label: Str) {
   <select aria-label={label} value={edit @level}>
     for choice in 1..=9 {
       <option value={choice}>"Throttle {choice}"</option>

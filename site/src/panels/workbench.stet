@@ -21,6 +21,8 @@ table Pattern | label: Str | tooth: Tooth {
 live saved = storage.slot("bench", Bench {})
 pub live carved = @saved.value.fitted
 
+pub fn fit(tooth: Tooth) { @saved.change(it => it.fitted = tooth) }
+
 pub fn name_of(tooth: Tooth) -> Str {
   Pattern.all.first_where(it => it.tooth == tooth)?.label else "Carved"
 }
@@ -38,13 +40,7 @@ pub view Workbench() {
 }
 
 view Choice(label: Str, choice: Tooth) {
-  <button
-    class="small"
-    aria-pressed={@carved == choice}
-    on.click={@saved.change(it => it.fitted = choice)}
-  >
-    {label}
-  </button>
+  <button class="small" aria-pressed={@carved == choice} on.click={fit(choice)}>{label}</button>
 }
 
 // The pointer that's carving, and where it last was.
