@@ -1,6 +1,7 @@
 import json
 import test_tabs { BrowserTab, css, open_blank_tab, wait }
 import ../bench { Bench }
+import ../board { numbered_tooth, report_of }
 import ../tooth { Tooth, blocks }
 import ./trials { begin_trial, choose_throttle, progress, runs, skip, tally, visit }
 
@@ -222,4 +223,192 @@ test "a ninth tooth misses a full board, unless it beats the last row" {
   after = board(tab)
   expect after.size == 8 and after.count(it => it.contains("Block Lap in 33.8 s")) == 1
   expect not after.any(it => it.contains("Spike"))
+}
+
+fn reload(tab: BrowserTab) {
+  tab.reload()
+  wait(60ms)
+}
+
+test "trials that are called off leave nothing but the runs that they ended" {
+  set_time_limit(8m)
+  tab = visit()
+  begin_trial(tab)
+  wait(5s)
+  tab.click("Scoop")
+  wait(1s)
+  begin_trial(tab)
+  wait(1s)
+  tab.click("Restart")
+  wait(1s)
+  begin_trial(tab)
+  wait(1s)
+  reload(tab)
+
+  expect board(tab).is_empty() and tab.stored(:local, "boards") is none
+  expect runs(tab) == ["Run 3", "Run 2", "Run 1"] and progress(tab).starts_with("Run 4: ")
+}
+
+fn fitted(tab: BrowserTab) -> Text? { tab.attribute(css(".carving .tooth"), "points") }
+
+// All that the open report shows: its words, its tooth, and the place and color of each spot.
+fn report_shown(tab: BrowserTab) -> List<Text?> {
+  var shown: List<Text?> = [
+    tab.texts(css("[aria-label=Report]"))[0],
+    tab.attribute(css(".summary polygon"), "points"),
+  ]
+
+  for spot in 1..=tab.count(css(".summary circle")) {
+    for name in ["cx", "cy", "fill"] {
+      shown.push(tab.attribute(css(".summary circle:nth-of-type({spot})"), name))
+    }
+  }
+
+  shown
+}
+
+test "a carved tooth's report outlasts a reload, and Fit brings it back and leaves Mine alone" {
+  set_time_limit(8m)
+  tab = visit()
+  tab.press_in(css(".carving"), "up")
+  first = fitted(tab)
+  try_out(tab, "Mine")
+  (report, picture) = (report_shown(tab), tab.attribute(css(".summary polygon"), "points"))
+  expect report.size > 600 and picture is some(corners) and corners.contains("7,2 8,2")
+  tab.click("Close")
+  row = board(tab)
+  expect row.size == 1 and row[0].starts_with("1 Carved Lap in ")
+
+  for key in ["left", "down"] { tab.press_in(css(".carving"), key) }
+  second = fitted(tab)
+  reload(tab)
+  expect board(tab) == row and fitted(tab) == second and second != first
+  open_row(tab, 1)
+  expect report_shown(tab) == report and tab.attribute(css(".board polygon"), "points") == picture
+
+  // The rack pictures the tooth that was on the tires.
+  tab.click("Fit")
+  expect fitted(tab) == first and tab.count(css("dialog")) == 0
+  wait(1s)
+  tab.click("Restart")
+  wait(50ms)
+  expect tab.attribute(css(".rack li:first-child polygon"), "points") == picture
+  tab.click("Mine")
+  expect fitted(tab) == second
+}
+
+test "damaged boards start empty, the rack and tooth are kept, and the next trial is saved" {
+  set_time_limit(8m)
+  tab = visit()
+  try_all(tab, ["Block", "Slick"])
+  choose_throttle(tab, 1)
+  try_all(tab, ["Block"])
+  tab.press_in(css(".carving"), "up")
+  (carved, rack) = (fitted(tab), tab.texts(css(".rack li")))
+  sound = tab.stored(:local, "boards") else panic("the boards have been saved")
+
+  for damaged in [
+    sound[..sound.size / 2],
+    "",
+    "[]",
+    `{}`,
+    sound.replace("[],[],[],", "[],[],"),
+    sound.replace(`"level":7`, `"level":6`),
+    sound.replace(`"outcome":`, `"outcone":`),
+    sound.replace(`"bogged":0`, `"bogged":7`),
+    sound.replace("[0,0,0,0,0,0,0,0,0,0,0,0,0,0]", "[0,0,0,0,5,6,6,6,6,5,0,0,0,0]"),
+    sound.replace(`"heights":[`, `"heights":[9`),
+    sound.replace(`"steps":359`, `"steps":3590`),
+    sound.replace(`"steps":359`, `"steps":0`),
+    sound.replace(`"steps":359`, `"steps":9223372036854775807`),
+    sound.replace(`"steps_spinning":60,`, `"steps_spinning":70,`),
+    sound.replace(`"mud":0`, `"mud":1`),
+    sound.replace(`"splits":[`, `"splits":[{"steps":1,"steps_spinning":0,"mud":0},`),
+    sound.replace(`"spots":[]`, `"spots":[-1]`),
+    sound.replace(`"spots":[]`, `"spots":[1081344]`),
+  ] {
+    expect damaged != sound
+    tab.store(:local, "boards", damaged, is_heard: false)
+    reload(tab)
+    expect board(tab).is_empty() and fitted(tab) == carved and tab.texts(css(".rack li")) == rack
+  }
+
+  try_all(tab, ["Scoop"])
+  reload(tab)
+  expect board(tab) == ["1 Scoop Lap in 23.7 s"]
+}
+
+test "when trials end in two windows at once, both are ranked, and an open report keeps up" {
+  set_time_limit(8m)
+  (left, right) = (visit(), visit())
+  try_out(left, "File")
+  expect summary(left)[2] == "Leads the board"
+  try_all(right, ["Scoop"])
+  expect summary(left)[2] == "Number 2 on the board" and column(left, 5)[1] == "1.0 s lost"
+  left.click("Close")
+
+  // The windows share the tooth too.
+  left.click("Block")
+  choose_throttle(right, 5)
+  for tab in [left, right] { tab.click("Trial") }
+  for tab in [left, right] { tab.click("Skip") }
+  wait(50ms)
+  for tab in [left, right] {
+    tab.click("Close")
+    choose_throttle(tab, 5)
+    expect board(tab) == ["1 Block Lap in 33.8 s"]
+    choose_throttle(tab, 7)
+    expect board(tab) == ["1 Scoop Lap in 23.7 s", "2 Block Lap in 24.6 s", "3 File Lap in 28.9 s"]
+  }
+}
+
+test "with no room to save, the boards work until the reload" {
+  set_time_limit(8m)
+  tab = visit()
+  try_all(tab, ["Block"])
+  tab.set_storage_full(true)
+  try_all(tab, ["File", "Scoop"])
+  expect board(tab) == ["1 Scoop Lap in 23.7 s", "2 Block Lap in 24.6 s", "3 File Lap in 28.9 s"]
+  open_row(tab, 3)
+  expect column(tab, 5)[1] == "1.0 s lost"
+
+  reload(tab)
+  expect board(tab) == ["1 Block Lap in 24.6 s"]
+}
+
+fn visit_with(boards: Boards) -> BrowserTab {
+  tab = visit()
+  tab.store(:local, "boards", json.encode(boards))
+  tab
+}
+
+test "time that's gained is told from time that's lost, and none counts where the leader bogged" {
+  var boards = Boards()
+  boards.add(report_of(numbered_tooth(0), 7, [60, 400, 120, 600], bogged_at: 0.45))
+  boards.add(report_of(numbered_tooth(1), 7, [150, 100, 120, 90], bogged_at: 0.44))
+  tab = visit_with(boards)
+  open_row(tab, 2)
+  expect column(tab, 5) == ["1.5 s lost", "5.0 s gained", "0.0 s", "", "", "", ""]
+}
+
+// Every row is there, and has a fender that's full of the grains that take most room to save.
+fn fullest_boards() -> Boards {
+  var boards = Boards()
+  for level in 1..=9 {
+    for number in 0..8 {
+      report = report_of(numbered_tooth(number), level, [u32(6000 + 100 * number); 7])
+      boards.add(Report { ..report, spots: List.filled_by(768, k => 1_081_343 - k) })
+    }
+  }
+
+  boards
+}
+
+test "the fullest boards take a tenth of the browser's five million characters" {
+  set_time_limit(8m)
+  tab = visit_with(fullest_boards())
+  try_all(tab, ["Block"])
+  reload(tab)
+  expect board(tab).size == 8 and board(tab)[0] == "1 Block Lap in 24.6 s"
+  expect tab.stored(:local, "boards") is some(text) and 400_000 < text.size < 500_000
 }
