@@ -110,8 +110,10 @@ view Board() {
   </data_table.Table>
 }
 
+// When both dialogs close at once, the focus can't find its own way back.
 fn fit(report: Report) {
   workbench.fit(report.tooth)
+  if @is_board_open { Window.focus("open-board") }
   (@is_board_open, @open_report) = (false, none)
 }
 

@@ -412,3 +412,72 @@ test "the fullest boards take a tenth of the browser's five million characters" 
   expect board(tab).size == 8 and board(tab)[0] == "1 Block Lap in 24.6 s"
   expect tab.stored(:local, "boards") is some(text) and 400_000 < text.size < 500_000
 }
+
+fn tab_to(tab: BrowserTab, target: Str) {
+  for _ in 0..30 {
+    if not tab.is_focused(target) { tab.press("tab") }
+  }
+
+  expect tab.is_focused(target)
+}
+
+test "a trial, its report and the board can be worked by the keyboard alone" {
+  set_time_limit(8m)
+  tab = visit()
+  tab.resize(740, 360)
+  tab_to(tab, "Throttle for the next trial")
+
+  // A digit works the throttle, and doesn't choose one.
+  for key in ["up", "up", "9"] { tab.press(key) }
+  for button in ["Trial", "Skip"] {
+    tab_to(tab, button)
+    tab.press("enter")
+    wait(50ms)
+  }
+
+  expect summary(tab)[0] == "Block at throttle 5" and tab.is_focused("Close")
+  tab.press("end")
+  wait(1s)
+  stretches = tab.bounding_box(css(".stretches"))
+  expect stretches.y + stretches.height <= 360.0
+  tab.press("enter")
+  expect tab.count(css("dialog")) == 0 and tab.is_focused(css(".trials"))
+
+  tab_to(tab, "Board")
+  tab.press("enter")
+  tab_to(tab, css(".row-link"))
+  tab.press("enter")
+  expect tab.count(css("dialog")) == 2
+  tab.press("escape")
+  expect tab.count(css("dialog")) == 1 and tab.is_focused(css(".row-link"))
+  tab.press("enter")
+  tab_to(tab, "Fit")
+  tab.press("enter")
+  expect tab.count(css("dialog")) == 0 and tab.is_focused("Board")
+}
+
+test "a key or pointer that's held as the report opens doesn't close it, or stay held" {
+  set_time_limit(8m)
+  holder = each("key", "pointer", "finger")
+  tab = visit()
+  begin_trial(tab)
+  tab.click("Skip")
+  tab.point_at(css("canvas"), 100.0, 400.0)
+  match holder {
+    "key" => tab.key_down("9")
+    "pointer" => tab.pointer_down()
+    else => tab.finger_down(css("canvas"), 100.0, 400.0)
+  }
+
+  wait(100ms)
+  expect tab.count(css("dialog")) == 1
+  match holder {
+    "key" => tab.key_up("9")
+    "pointer" => tab.pointer_up()
+    else => tab.finger_up()
+  }
+
+  tab.click("Close")
+  wait(7s)
+  expect tab.is_visible("Press and hold to take over. Further right is faster.")
+}

@@ -43,11 +43,12 @@ task skip_to_the_end {
   }
 }
 
+// The group takes the focus when Skip goes.
 pub view TrialControls(on.trial) {
-  <div class="trials" role="group" aria-label="Trials">
+  <div class="trials" role="group" aria-label="Trials" tabindex="-1">
     <LevelChoice label="Throttle for the next trial"/>
     <button class="small primary" on.click={on.trial()}>"Trial"</button>
-    <button class="small" aria-haspopup="dialog" on.click={results.open_board()}>"Board"</button>
+    <button id="open-board" class="small" aria-haspopup="dialog" on.click={results.open_board()}>"Board"</button>
     if @under_way is not none {
       <button class="small" aria-busy={@is_skipping} on.click={@is_skipping = true}>"Skip"</button>
     }
