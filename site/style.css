@@ -78,7 +78,8 @@ header .segmented button { flex: 1; padding-inline: 0; }
   position: fixed; left: var(--edge); bottom: 44px; display: flex; gap: 6px; padding: 6px;
   border-radius: 10px; background: rgb(22 38 40 / 0.9);
 }
-.trials > * { width: auto; height: 28px; min-height: 0; padding-block: 0; font-size: inherit; }
+.trials > * { width: auto; height: 28px; min-height: 0; padding-block: 0; }
+.trials button { padding-inline: 9px; font-size: 13px; }
 
 /* The board and the report */
 dialog.results { width: 600px; max-width: calc(100% - 2 * var(--edge)); max-height: calc(100% - 2 * var(--edge)); overflow-y: auto; }
@@ -125,7 +126,12 @@ dialog.results { width: 600px; max-width: calc(100% - 2 * var(--edge)); max-heig
   h1 { font-size: 16px; }
   aside.panel { width: 160px; padding: 8px; }
   aside .row { flex-wrap: wrap; }
-  .rack { max-width: calc(100% - 2 * var(--edge)); bottom: 60px; }
+  .rack { max-width: calc(100% - var(--beside-rack)); bottom: 60px; }
+  .trials { bottom: 60px; }
+  dialog.results { padding: 12px; }
+  .summary { font-size: 13px; }
+  .results :is(th, td) { padding-inline: 4px; font-size: 13px; }
+  .stretches :is(th, td:first-child, td:nth-child(5)) { white-space: normal; }
   .toasts { --toasts-inset: auto auto 148px var(--edge); }
   .throttle { height: 52px; flex-direction: column; align-items: start; justify-content: center; }
 }
@@ -138,5 +144,25 @@ dialog.results { width: 600px; max-width: calc(100% - 2 * var(--edge)); max-heig
   aside.panel { width: 200px; padding: 8px; }
   .progress svg { display: none; }
   .rack { bottom: 28px; max-width: 200px; }
-  .throttle { height: 24px; }
+  .trials { bottom: 28px; }
+  .toasts { --toasts-inset: auto auto 110px var(--edge); }
+  dialog.results { padding: 8px 12px; }
+  .results :is(th, td, .summary) { font-size: 13px; }
+  .throttle { height: 24px; flex-direction: row; align-items: center; justify-content: space-between; }
+}
+
+/* On a phone the trial's controls take two rows, and leave room for one record beside them. */
+@media (max-width: 520px), (max-height: 520px) {
+  :root { --beside-rack: 152px; }
+  .trials { flex-wrap: wrap; gap: 3px; width: 132px; padding: 4px; }
+  .trials select { width: 100%; }
+  .trials button { flex: auto; min-width: 0; padding-inline: 0; }
+}
+
+/* A tall one has room for them above the rack. */
+@media (max-width: 450px) and (min-height: 780px) {
+  :root { --beside-rack: 16px; }
+  .trials { bottom: 158px; flex-wrap: nowrap; width: calc(100% - 2 * var(--edge)); }
+  .trials select { width: auto; }
+  .toasts { --toasts-inset: auto auto 202px var(--edge); }
 }

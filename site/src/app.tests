@@ -196,6 +196,25 @@ test "the close-up enlarges the wheel, and the picture comes back after the GPU 
   expect sidewall.r > 180 and sidewall.r > sidewall.b + 60
 }
 
+test "the picture follows a trial, and Close-up works in it" {
+  set_time_limit(8m)
+  var page = Viewing()
+  page.tab.click("Trial")
+  page.tab.click("Close-up")
+  (page.hand, page.is_close) = (7.0 / 9.0, true)
+  page.run(80)
+  page.look()
+
+  // The ordinary ride is waiting at the trailhead, with clean tires.
+  bike = page.twin.world.bike
+  sidewall = page.color_at(bike.rear.hub + vec2(0, 36.8))
+  expect sidewall.r > 180 and sidewall.r > sidewall.b + 60
+  (grains, rear) = (page.twin.world.grains, bike.rear)
+  packed =
+    List.filled_by(rear.surface.size, k => k).filter(k => grains.pile(rear.surface, k).size > 1)
+  expect page.share_showing(packed.map(sector => rear.place_of(sector, 1)), is_clay) > 0.7
+}
+
 test "the count of the grains follows the ride, and its total never changes" {
   var page = Viewing(has_gpu: false)
   page.run(1)

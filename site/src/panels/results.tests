@@ -3,7 +3,9 @@ import test_tabs { BrowserTab, css, open_blank_tab, wait }
 import ../bench { Bench }
 import ../board { numbered_tooth, report_of }
 import ../tooth { Tooth, blocks }
-import ./trials { begin_trial, choose_throttle, progress, runs, skip, tally, visit }
+import ./trials {
+  begin_trial, choose_throttle, is_inside, progress, runs, skip, tally, visit, windows,
+}
 
 with test_tabs
 
@@ -376,8 +378,8 @@ test "with no room to save, the boards work until the reload" {
   expect board(tab) == ["1 Block Lap in 24.6 s"]
 }
 
-fn visit_with(boards: Boards) -> BrowserTab {
-  tab = visit()
+fn visit_with(boards: Boards, has_touch_screen: Bool = false) -> BrowserTab {
+  tab = visit(has_touch_screen: has_touch_screen)
   tab.store(:local, "boards", json.encode(boards))
   tab
 }
@@ -480,4 +482,40 @@ test "a key or pointer that's held as the report opens doesn't close it, or stay
   tab.click("Close")
   wait(7s)
   expect tab.is_visible("Press and hold to take over. Further right is faster.")
+}
+
+// The open dialog fits the window, and can be scrolled down to its last row and back to its top.
+fn expect_all_in_reach(tab: BrowserTab, name: Str, width: Int, height: Int) {
+  sheet = css("dialog[aria-label={name}]")
+  expect is_inside(tab.bounding_box(sheet), width, height)
+  expect not tab.overflows_horizontally(
+    css("dialog[aria-label={name}], dialog[aria-label={name}] > *")
+  )
+
+  tab.scroll_by(sheet, 0.0, 2000.0)
+  last = tab.bounding_boxes(css("dialog[aria-label={name}] tr")).last() else panic("it has rows")
+  expect is_inside(last, width, height)
+  tab.scroll_by(sheet, 0.0, -2000.0)
+  expect is_inside(tab.bounding_box(css("dialog[aria-label={name}] .heading")), width, height)
+}
+
+test "a full board and the widest report can be read in a window of any shape" {
+  set_time_limit(8m)
+  var boards = Boards()
+  for number in 0..8 {
+    steps = [u32(9000 - 1000 * number); 7]
+    report = report_of(numbered_tooth(number), 7, steps[..6], bogged_at: 0.9 - F32(number) / 100)
+    boards.add(Report { ..report, spots: List.filled_by(768, k => k * 1408) })
+  }
+
+  tab = visit_with(boards, has_touch_screen: each(false, true))
+  tab.click("Board")
+  for (width, height) in windows {
+    tab.resize(width, height)
+    expect_all_in_reach(tab, "Board", width, height)
+    open_row(tab, 8)
+    expect column(tab, 5)[0] == "116.7 s gained" and column(tab, 1)[5] == "Gravel Bogged"
+    expect_all_in_reach(tab, "Report", width, height)
+    tab.press("escape")
+  }
 }

@@ -48,7 +48,9 @@ pub view TrialControls(on.trial) {
   <div class="trials" role="group" aria-label="Trials" tabindex="-1">
     <LevelChoice label="Throttle for the next trial"/>
     <button class="small primary" on.click={on.trial()}>"Trial"</button>
-    <button id="open-board" class="small" aria-haspopup="dialog" on.click={results.open_board()}>"Board"</button>
+    <button id="open-board" class="small" aria-haspopup="dialog" on.click={results.open_board()}>
+      "Board"
+    </button>
     if @under_way is not none {
       <button class="small" aria-busy={@is_skipping} on.click={@is_skipping = true}>"Skip"</button>
     }
