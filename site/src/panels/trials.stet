@@ -1,10 +1,11 @@
 // The controls for a trial.
 import worker
-import widgets/toasts
 import ../report { Level, Report }
-import ../trial { Setup }
+import ../trial { Setup, Trial }
 import ./results
 import ./workbench
+
+const steps_per_slice = 40
 
 // The throttle for the next trial.
 pub var level: Level = 7
@@ -35,11 +36,18 @@ task call_off_for_a_new_tooth {
 task skip_to_the_end {
   run while @is_skipping and @under_way is some(setup)
 
-  if await worker.run(() => trial.unwatched(setup)) is some(report) {
-    finish(report)
-  } else {
-    @is_skipping = false
-    toasts.show("Skip couldn't be loaded, so the trial goes on.", kind: :error)
+  report = await worker.run(() => trial.unwatched(setup)) else await ride_in_slices(setup)
+  finish(report)
+}
+
+// A worker can't be loaded if the network has gone. This is slower, but still lets the page draw.
+fn ride_in_slices(setup: Setup) -> Report {
+  var ride = Trial(setup)
+  loop {
+    await sleep(1ms)
+    for _ in 0..steps_per_slice {
+      if ride.step(false) is some(report) { return report }
+    }
   }
 }
 

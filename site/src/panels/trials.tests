@@ -190,3 +190,8 @@ test "in a window of any shape, the controls are in reach, and clear of the bike
     }
   }
 }
+
+test "with no worker, a trial that's ridden in slices gives the same report" {
+  setup = Setup { tooth: tooth.blocks, level: 9 }
+  expect ride_in_slices(setup) == trial.unwatched(setup)
+}
