@@ -372,7 +372,7 @@ test "with no room to save, the boards work until the reload" {
   try_all(tab, ["File", "Scoop"])
   expect board(tab) == ["1 Scoop Lap in 23.7 s", "2 Block Lap in 24.6 s", "3 File Lap in 28.9 s"]
   open_row(tab, 3)
-  expect column(tab, 5)[1] == "1.0 s lost"
+  expect column(tab, 5)[1] == "1.0 s lost" and tab.has_text(css("body"), "couldn't be saved")
 
   reload(tab)
   expect board(tab) == ["1 Block Lap in 24.6 s"]
