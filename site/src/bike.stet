@@ -63,6 +63,17 @@ pub fn Bike.push(self, throttle: F32) -> F32 {
   ((throttle * top_rim_speed - @rear.rim_speed()) * push_per_speed).clamp(0, hardest_push)
 }
 
+// Her foot adds this much speed along the bike. Returns false if she's in the air, where it can't.
+pub fn Bike.push_off(edit self, grains: Grains, speed: F32) -> Bool {
+  is_down = Patch.under(@rear, grains).is_touching() or Patch.under(@front, grains).is_touching()
+  if not is_down { return false }
+
+  gained = @heading() * speed
+  @rear.velocity += gained
+  @front.velocity += gained
+  true
+}
+
 // The step has to be short enough that a tire moves by about one grain.
 pub fn Bike.step(edit self, edit grains: Grains, throttle: F32, seconds: F32) {
   claim keeps_every_soil(old grains, grains)

@@ -66,6 +66,18 @@ test "with only the front tire down, the throttle makes no difference to where s
   expect pedaling.rear.rim_speed() > 300 and pedaling.front.hub.y > 40
 }
 
+test "she can push off along the bike with either tire down, and not with neither" {
+  grains = shaped_ground(clay, _ => 0)
+  (rear, front, is_down) =
+    each((45, 45, true), (45, 75, true), (75, 45, true), (48, 48, false), (300, 200, false))
+
+  var bike = held_up(grains, blocks, F32(rear), 0)
+  bike.front.hub.y = F32(front)
+  expect bike.push_off(grains, 10) == is_down
+  gained = if is_down { vec2(150, F32(front - rear)).normalize_or_zero() * 10 } else { vec2(0, 0) }
+  expect bike.rear.velocity == gained and bike.front.velocity == gained
+}
+
 // What acts on a wheel as a step begins. `rim_speed` includes her push, and `load` is its weight
 // and drag.
 data Outlook { rim_speed: F32, load: Vec2, footing: Footing }

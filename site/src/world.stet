@@ -6,6 +6,7 @@ import ./bike { Bike }
 import ./clogging
 import ./fender
 import ./flight { Flight }
+import ./foot { Foot }
 import ./grains { Grains, keeps_every_soil }
 import ./rake { rake }
 import ./rider { Rider }
@@ -32,6 +33,7 @@ pub type World {
   pub readonly grains: Grains,
   pub readonly bike: Bike,
   pub readonly rider: Rider = Rider {},
+  pub readonly foot: Foot = Foot(),
   pub readonly water: Water = Water(),
   pub readonly run: Run = Run {},
   pub readonly records: List<Record> = [],
@@ -54,11 +56,15 @@ fn World.distance(self) -> F32 { @bike.rear.hub.x - trailhead }
 // The tread can be changed on the move. Any mud stays on top of the new rubber.
 pub fn World.fit(edit self, tooth: Tooth) { @bike.fit(tooth) }
 
+// Does nothing unless she's ready.
+pub fn World.dab(edit self) { _ = @foot.dab() }
+
 // The throttle runs from 0 to 1.
 pub fn World.step(edit self, throttle: F32, control: Control = :held) {
   claim keeps_every_soil(old @grains, @grains)
 
   @time += step_seconds
+  @foot.step(edit @bike, @grains)
   for _ in 0..bike_steps {
     @bike.step(edit @grains, throttle, step_seconds / F32(bike_steps))
   }
@@ -151,4 +157,5 @@ fn World.ride_on(edit self) {
 fn World.walk_back(edit self) {
   rake(edit @grains, 0, column_count, 60_000, edit @rng)
   @bike = Bike(@grains, @bike.rear.tooth, trailhead)
+  @foot.return_to_pedal()
 }

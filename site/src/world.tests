@@ -355,3 +355,27 @@ test "she stays upright through whole laps on random teeth, which change as she 
 
   expect world.records.size >= 4
 }
+
+test "dabbing whenever she can, she stays upright on random teeth, and the grains add up" {
+  set_time_limit(4m)
+  var world = World(2, blocks), rng = random.new(4)
+  supply = world.grains.tally().total()
+  for _ in 0..200 {
+    world.fit(random_tooth(edit rng))
+    world.dab()
+    ride(edit world, F32(rng.float()).sqrt(), 1)
+    expect_upright(world)
+  }
+
+  expect world.records.size >= 4 and world.grains.tally().total() == supply
+}
+
+test "dabbing every two seconds takes about four seconds off a lap" {
+  var plain = World(1, blocks), dabbing = World(1, blocks)
+  while dabbing.records.is_empty() {
+    dabbing.dab()
+    dabbing.step(7.0 / 9.0)
+  }
+
+  expect 3 < ride_to_end(edit plain, 7.0 / 9.0).seconds - dabbing.records[0].seconds < 5
+}
