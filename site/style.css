@@ -63,6 +63,7 @@ header .segmented button { flex: 1; padding-inline: 0; }
 .rack .remarks { top: -14px; display: flex; gap: 4px; font-size: 11px; white-space: nowrap; }
 .rack .remarks span { padding: 2px 6px; border-radius: 9px; background: #c4d3cf; color: #162628; }
 .rack .remarks .mixed { background: var(--sun); }
+.rack .remarks .dabs { background: #86c3c8; }
 .progress { margin-top: 10px; }
 .progress svg { display: block; width: 100%; overflow: visible; }
 .progress p { margin: 3px 0 0; font-variant-numeric: tabular-nums; }

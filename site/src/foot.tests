@@ -89,3 +89,46 @@ test "the end of a run doesn't shorten her rest, and a push goes on only over th
   expect world.foot.is_ready()
   if ending != :finished { expect world.share_ridden() < 0.001 }
 }
+
+type Steps = Int where 0 <= it <= 130
+type Move = press | ride(Steps) | restart
+
+test "however she rides, each record counts the presses in its run that came after her rest" (
+  moves: [Move; 10],
+) {
+  set_time_limit(4m)
+  var world = World(1, blocks), counts: List<Int> = [0], since_dab = 120
+  for move in moves {
+    match move {
+      :press => {
+        world.dab()
+        if since_dab >= 120 {
+          counts[counts.size - 1] += 1
+          since_dab = 0
+        }
+      }
+      :ride(steps) => {
+        for _ in 0..steps { world.step(0) }
+        since_dab += steps
+      }
+      :restart => {
+        world.end_run(:abandoned)
+        counts.push(0)
+      }
+    }
+  }
+
+  expect world.records.map(it => Int(it.dabs)) + [Int(world.run.dabs)] == counts
+}
+
+test "a dab that pushes her over the finish line counts for that lap, and not the next" {
+  var world = World(1, blocks)
+  while world.share_ridden() < 0.995 { world.step(1) }
+  world.dab()
+  while world.records.is_empty() { world.step(1) }
+  expect world.foot.swing is not none
+
+  for _ in 0..60 { world.step(1) }
+  world.end_run(:abandoned)
+  expect world.records.map(it => it.dabs) == [1, 0]
+}

@@ -13,6 +13,7 @@ data Drawn {
   grains: List<Grain>,
   is_mine: Bool,
   has_mixed_teeth: Bool,
+  dabs: u16,
 }
 
 fn Drawn.record(self) -> Record {
@@ -24,6 +25,7 @@ fn Drawn.record(self) -> Record {
     spatter: @grains.map(grain => Splat { at: direction(F32(grain.mark)) * 60, grain }),
     is_mine: @is_mine,
     has_mixed_teeth: @has_mixed_teeth,
+    dabs: @dabs,
   }
 }
 

@@ -24,6 +24,7 @@ pub data Run {
   wear: Map<Tooth, Int> = Map(),
   steps_held: Int = 0,
   steps_alone: Int = 0,
+  dabs: Size = 0,
 }
 
 pub type Ending = finished | bogged | abandoned
@@ -38,6 +39,7 @@ pub data Record {
   spatter: List<Splat>,
   is_mine: Bool,
   has_mixed_teeth: Bool,
+  dabs: Size = 0,
 } where seconds >= 0 and 0 <= share <= 1
 
 Record is Json

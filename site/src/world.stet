@@ -57,7 +57,9 @@ fn World.distance(self) -> F32 { @bike.rear.hub.x - trailhead }
 pub fn World.fit(edit self, tooth: Tooth) { @bike.fit(tooth) }
 
 // Does nothing unless she's ready.
-pub fn World.dab(edit self) { _ = @foot.dab() }
+pub fn World.dab(edit self) {
+  if @foot.dab() { @run.dabs += 1 }
+}
 
 // The throttle runs from 0 to 1.
 pub fn World.step(edit self, throttle: F32, control: Control = :held) {
@@ -123,6 +125,7 @@ pub fn World.end_run(edit self, ending: Ending) {
     spatter: fender.spatter(@grains),
     is_mine: @run.is_mine(),
     has_mixed_teeth: @run.has_mixed_teeth(),
+    dabs: @run.dabs,
   })
 
   @run = Run {}

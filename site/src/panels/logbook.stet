@@ -44,6 +44,9 @@ pub view Records() {
         <div class="remarks">
           if not record.is_mine { <span>"Rode alone"</span> }
           if record.has_mixed_teeth { <span class="mixed">"Mixed teeth"</span> }
+          if record.dabs > 0 {
+            <span class="dabs">{record.dabs.with_noun("dab", "dabs")}</span>
+          }
         </div>
       </li>
     }

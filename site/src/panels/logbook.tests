@@ -268,6 +268,7 @@ test "a damaged rack is emptied, the tooth is kept, and the next run is saved" {
     sound.replace(`"is_mine":false`, `"is_mine":true`),
     sound.replace(`"seconds":`, `"seconds":-`),
     sound.replace(`"share":`, `"share":7`),
+    sound.replace(`"dabs":0`, `"dabs":-1`),
     sound.replace(`"heights":[`, `"heights":[9`),
     sound.replace("clay", "clam"),
   ] {
@@ -333,4 +334,45 @@ test "however the teeth take turns, a record says so just if none did nine tenth
   before = rack_shown(tab)
   reload(tab)
   expect rack_shown(tab) == before and not runs_saying(tab, "Mixed teeth").is_empty()
+}
+
+// The program saved this before she could dab.
+const old_rack = concat([
+  `{"mine":[{"number":5,"record":{"ending":"bogged","seconds":5.00001,"share":0.00035686084,`,
+  `"tooth":{"heights":[0,0,0,0,0,0,0,0,0,0,0,0,0,0]},`,
+  `"spatter":[],"is_mine":true,"has_mixed_teeth":false}},`,
+  `{"number":4,"record":{"ending":"abandoned","seconds":2.5499983,"share":0.023268454,`,
+  `"tooth":{"heights":[0,0,0,0,5,6,6,6,6,5,0,0,0,0]},`,
+  `"spatter":[],"is_mine":true,"has_mixed_teeth":true}},`,
+  `{"number":3,"record":{"ending":"abandoned","seconds":2.5499983,"share":0.03160116,`,
+  `"tooth":{"heights":[0,0,0,1,2,3,4,5,6,7,7,0,0,0]},`,
+  `"spatter":[],"is_mine":true,"has_mixed_teeth":false}}],`,
+  `"hers":[{"number":2,"record":{"ending":"abandoned","seconds":1.0499997,"share":0.008831094,`,
+  `"tooth":{"heights":[0,0,0,0,5,6,6,6,6,5,0,0,0,0]},`,
+  `"spatter":[],"is_mine":false,"has_mixed_teeth":true}},`,
+  `{"number":1,"record":{"ending":"abandoned","seconds":0.5000002,"share":0.0012968131,`,
+  `"tooth":{"heights":[0,0,0,0,5,6,6,6,6,5,0,0,0,0]},`,
+  `"spatter":[],"is_mine":false,"has_mixed_teeth":false}}]}`,
+]).utf8_lossy()
+
+test "a rack that was saved before she could dab is as it was, and says nothing of dabs" {
+  tab = open_blank_tab()
+  tab.store(:local, "rack", old_rack)
+  tab.visit("/")
+  as_it_was: List<Text> = [
+    "Bogged at 0% Run 5, 0 grains",
+    "Quit at 2% Run 4, 0 grains Mixed teeth",
+    "Quit at 3% Run 3, 0 grains",
+    "Quit at 1% Run 2, 0 grains Rode alone Mixed teeth",
+    "Quit at 0% Run 1, 0 grains Rode alone",
+  ]
+
+  expect tab.texts(css(".rack li")) == as_it_was
+
+  // They're still there once the rack has been saved again.
+  wait(100ms)
+  restart(tab)
+  reload(tab)
+  expect runs(tab) == [5, 4, 3, 6, 2, 1]
+  expect tab.texts(css(".rack li")).filter(card => not card.contains("Run 6")) == as_it_was
 }
