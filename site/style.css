@@ -82,6 +82,12 @@ header .segmented button { flex: 1; padding-inline: 0; }
 .trials > * { width: auto; height: 28px; min-height: 0; padding-block: 0; }
 .trials button { padding-inline: 9px; font-size: 13px; }
 
+/* Dab is above them. Without touch-action, a second finger on it could start a zoom. */
+.dab {
+  position: fixed; left: var(--edge); bottom: 90px; flex-direction: column; gap: 1px; width: 44px; height: 48px; padding: 0;
+  font-size: 13px; line-height: 1.2; touch-action: none;
+}
+
 /* The board and the report */
 dialog.results { width: 600px; max-width: calc(100% - 2 * var(--edge)); max-height: calc(100% - 2 * var(--edge)); overflow-y: auto; }
 .results .heading { display: flex; align-items: center; gap: 8px; }

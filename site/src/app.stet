@@ -10,6 +10,7 @@ import ./draw/scene
 import ./fender
 import ./grains { Grains }
 import ./hand { Hand }
+import ./panels/dabs { DabButton, is_dab_key }
 import ./panels/gauges { GrainCount, Readings, Throttle }
 import ./panels/logbook { Progress, Records }
 import ./panels/results { Results }
@@ -44,6 +45,7 @@ var has_gpu: Bool? = none
 var hand = Hand()
 var is_close = false
 var starts_over = false
+var wants_dab = false
 var readings: Readings? = none
 
 // A browser may take its GPU away, as after a long sleep, and then have none for a while.
@@ -73,6 +75,7 @@ task play {
     last_frame = now
     session.fit(workbench.carved)
     if replace(edit @starts_over, false) { session.start_over(trials.under_way) }
+    if replace(edit @wants_dab, false) { session.dab() }
     if trials.under_way is none { session.leave_trial() }
     while unspent >= step_seconds {
       if session.step(@hand.throttle(), @is_close) is some(found) { trials.finish(found) }
@@ -91,12 +94,19 @@ task play {
 
 fn restart() {
   trials.end()
-  @starts_over = true
+  start_over()
 }
 
 fn begin_trial() {
   trials.begin()
-  @starts_over = true
+  start_over()
+}
+
+// A dab that was asked for since the last frame wasn't meant for the next run.
+fn start_over() { (@starts_over, @wants_dab) = (true, false) }
+
+fn key_down(event: KeyEvent) {
+  if is_dab_key(event) { @wants_dab = true } else { @hand.key_down(event) }
 }
 
 fn report(record: Record) {
@@ -117,7 +127,7 @@ task release_on_leaving {
 }
 
 view Page() {
-  <main class="dark" on.keydown={@hand.key_down(event)} on.keyup={@hand.key_up(event)}>
+  <main class="dark" on.keydown={key_down(event)} on.keyup={@hand.key_up(event)}>
     <Trail/>
     <header class="panel">
       <h1>"Tread in Wet Clay"</h1>
@@ -142,6 +152,7 @@ view Page() {
         </button>
       </div>
     </aside>
+    <DabButton is_ready={@readings?.can_dab == true} on.dab={@wants_dab = true}/>
     <TrialControls on.trial={begin_trial()}/>
     <Records/>
     if @readings is some(readings) {

@@ -19,6 +19,13 @@ pub fn Session.shown(self) -> read Outing {
 // A trial keeps the tooth that it began with.
 pub fn Session.fit(edit self, tooth: Tooth) { @ordinary.world.fit(tooth) }
 
+pub fn Session.can_dab(self) -> Bool { not @is_trial() and @ordinary.world.foot.is_ready() }
+
+// A dab would make a trial unfair.
+pub fn Session.dab(edit self) {
+  if not @is_trial() { @ordinary.world.dab() }
+}
+
 // Ends the run or the trial that's under way, and then begins a trial if there's a setup for one.
 pub fn Session.start_over(edit self, setup: Setup?) {
   if @is_trial() { @leave_trial() } else { @ordinary.world.end_run(:abandoned) }

@@ -12,6 +12,7 @@ pub data Readings {
   traction: Traction,
   is_riding_alone: Bool,
   is_trial: Bool,
+  can_dab: Bool,
   run: Run,
   share_ridden: F32,
 }
@@ -31,6 +32,7 @@ pub fn Readings.of(session: Session) -> Readings {
     traction: if outing.is_spinning() { :spinning } else { :gripping },
     is_riding_alone: outing.pilot.is_riding_alone(),
     is_trial: session.is_trial(),
+    can_dab: session.can_dab(),
     run: outing.world.run,
     share_ridden: outing.world.share_ridden(),
   }
