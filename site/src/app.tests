@@ -215,6 +215,33 @@ test "the picture follows a trial, and Close-up works in it" {
   expect page.share_showing(packed.map(sector => rear.place_of(sector, 1)), is_clay) > 0.7
 }
 
+fn is_coral(it: TestColor) -> Bool { it.r > 170 and it.r > it.g + 90 and (it.g - it.b).abs() < 20 }
+
+// She coasts with her near pedal forward, and it's her sock that's looked for.
+test "in a dab her foot leaves its pedal, pushes back along the ground, and returns" {
+  set_time_limit(8m)
+  var page = Viewing()
+  page.hold(0)
+  page.run(20)
+  page.look()
+  expect is_coral(page.color_on_bike(71, 12)) and not is_coral(page.color_on_bike(77, -26))
+
+  page.tab.press("d")
+  page.twin.world.dab()
+  page.run(2)
+  expect is_coral(page.color_on_bike(77, -26)) and not is_coral(page.color_on_bike(71, 12))
+  sole = page.twin.world.bike.rear.hub.x + 84
+  expect is_black(page.color_in_ground(trail.column_at(sole), -4))
+
+  page.run(4)
+  expect is_coral(page.color_on_bike(46, -24)) and not is_coral(page.color_on_bike(77, -26))
+
+  page.tab.set_gpu_drawing(false)
+  page.run(3)
+  page.look()
+  expect is_coral(page.color_on_bike(71, 12)) and not is_coral(page.color_on_bike(46, -24))
+}
+
 test "the count of the grains follows the ride, and its total never changes" {
   var page = Viewing(has_gpu: false)
   page.run(1)

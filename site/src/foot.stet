@@ -1,6 +1,8 @@
 // Her near foot, which she can dab on the ground to push off.
+import shading { Vec2, mix, saturate, smoothstep, vec2 }
 import ./bike { Bike, top_rim_speed }
 import ./grains { Grains }
+import ./trail
 import ./world { steps_per_second }
 
 // A dab takes this many steps to reach the ground, to push, and to get back to the pedal.
@@ -12,6 +14,10 @@ const swing_steps = lift_off + lifting_steps
 
 // The speed that a whole push gives. The wheels then take some of it, to turn faster.
 const gain: F32 = top_rim_speed / 5
+
+// Her foot lands this far ahead of the rear hub, and leaves the ground this far ahead of it.
+const stride_start: F32 = 84
+const stride_end: F32 = 44
 
 const rest_steps = 2 * steps_per_second
 
@@ -41,3 +47,19 @@ pub fn Foot.step(edit self, edit bike: Bike, grains: Grains) {
 
 // She gives up what's left of the push, but still needs her rest.
 pub fn Foot.return_to_pedal(edit self) { @swing = none }
+
+// `reach` is how much of the way her foot has gone from its pedal to the `ground`, which is
+// measured from the rear hub, along the bike. `stride` is how much of the push is done.
+pub data Footfall { ground: Vec2, reach: F32, stride: F32 }
+
+pub fn Foot.footfall(self, bike: Bike, grains: Grains) -> Footfall {
+  swing = F32(@swing else 0)
+  stride = saturate((swing - F32(lowering_steps)) / F32(pushing_steps))
+  reach =
+    smoothstep(0, F32(lowering_steps), swing) * smoothstep(F32(swing_steps), F32(lift_off), swing)
+
+  (hub, heading) = (bike.rear.hub, bike.heading())
+  x = hub.x + heading.x * mix(stride_start, stride_end, stride)
+  way = vec2(x, F32(trail.ground_height(grains, trail.column_at(x)))) - hub
+  Footfall { ground: vec2(way.dot(heading), way.dot(heading.perpendicular())), reach, stride }
+}

@@ -6,7 +6,7 @@ import ./bike { Bike }
 import ./clogging
 import ./fender
 import ./flight { Flight }
-import ./foot { Foot }
+import ./foot { Foot, Footfall }
 import ./grains { Grains, keeps_every_soil }
 import ./rake { rake }
 import ./rider { Rider }
@@ -60,6 +60,8 @@ pub fn World.fit(edit self, tooth: Tooth) { @bike.fit(tooth) }
 pub fn World.dab(edit self) {
   if @foot.dab() { @run.dabs += 1 }
 }
+
+pub fn World.footfall(self) -> Footfall { @foot.footfall(@bike, @grains) }
 
 // The throttle runs from 0 to 1.
 pub fn World.step(edit self, throttle: F32, control: Control = :held) {

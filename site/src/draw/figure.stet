@@ -1,6 +1,7 @@
 // The rider.
 import math { pi }
-import shading { Vec2, direction, sin, smoothstep, srgb, vec2 }
+import shading { Vec2, direction, mix, sin, smoothstep, srgb, vec2 }
+import ../foot { Footfall }
 import ../rider { Rider, joint }
 import ./frame { alloy, black, bottom_bracket, handgrip, pedal_at }
 import ./sketch { Sketch }
@@ -16,47 +17,59 @@ const leg_bone: F32 = 47
 const arm_bone: F32 = 28
 const back_length: F32 = 50
 
+// Her foot can't get further below the hubs than this.
+const lowest_sole: F32 = -64
+
 // Her far arm and leg are this much darker.
 const shade: F32 = 0.5
 
 data Pose { hip: Vec2, shoulder: Vec2 }
 
-// She rises out of the saddle and lowers her shoulders to sprint.
-fn pose_of(rider: Rider) -> Pose {
+// She rises out of the saddle and lowers her shoulders to sprint. To dab, she drops in front of it.
+fn pose_of(rider: Rider, footfall: Footfall) -> Pose {
   sprint = smoothstep(0.55, 0.95, rider.effort)
   bob = sin(rider.crank * 2) * rider.effort * 1.3
-  hip = vec2(39 + sprint * 11, max(74 + sprint * 5 + bob - rider.sag * 0.6, 73))
+  riding = vec2(39 + sprint * 11, max(74 + sprint * 5 + bob - rider.sag * 0.6, 73))
+  hip = riding.mix(vec2(62, sole_of(footfall).y + 100), footfall.reach)
   lean = 0.88 - rider.effort * 0.26 - sprint * 0.1 - rider.sag * 0.02
   Pose { hip, shoulder: hip + direction(lean) * back_length }
 }
 
-pub fn sketch_far_side(edit sketch: Sketch, rider: Rider) {
-  pose = pose_of(rider)
-  leg(edit sketch, pose.hip, rider.crank + pi, shade)
+fn sole_of(footfall: Footfall) -> Vec2 {
+  vec2(footfall.ground.x, max(footfall.ground.y, lowest_sole))
+}
+
+pub fn sketch_far_side(edit sketch: Sketch, rider: Rider, footfall: Footfall) {
+  pose = pose_of(rider, footfall)
+  leg(edit sketch, pose.hip, rider.crank + pi, Footfall { ..footfall, reach: 0 }, shade)
   arm(edit sketch, pose.shoulder + vec2(3, 1), shade)
 }
 
-pub fn sketch_near_side(edit sketch: Sketch, rider: Rider, time: F32) {
-  pose = pose_of(rider)
-  leg(edit sketch, pose.hip, rider.crank, 1)
+pub fn sketch_near_side(edit sketch: Sketch, rider: Rider, footfall: Footfall, time: F32) {
+  pose = pose_of(rider, footfall)
+  leg(edit sketch, pose.hip, rider.crank, footfall, 1)
   body(edit sketch, pose)
   head(edit sketch, pose.shoulder + vec2(13, 16), rider.hair, time)
   arm(edit sketch, pose.shoulder, 1)
 }
 
-fn leg(edit sketch: Sketch, hip: Vec2, crank: F32, light: F32) {
+fn leg(edit sketch: Sketch, hip: Vec2, crank: F32, footfall: Footfall, light: F32) {
   pedal = pedal_at(crank)
-  toes = direction(-0.18 - sin(crank - 0.6) * 0.2)
-  ankle = pedal + vec2(-6, 8).rotate(toes)
+  pedal_tilt = -0.18 - sin(crank - 0.6) * 0.2
+
+  // Her heel comes up as she pushes off.
+  sole = pedal.mix(sole_of(footfall), footfall.reach)
+  toes = direction(mix(pedal_tilt, -0.1 - footfall.stride * 0.6, footfall.reach))
+  ankle = sole + vec2(-6, 8).rotate(toes)
   knee = joint(hip, ankle, leg_bone, 1)
 
   sketch.taper(bottom_bracket, pedal, 2.6, 1.7, alloy * light)
-  sketch.line(pedal - toes * 4, pedal + toes * 4, 1.2, black)
+  sketch.line(pedal - direction(pedal_tilt) * 4, pedal + direction(pedal_tilt) * 4, 1.2, black)
   sketch.taper(knee, ankle, 5.8, 3.1, skin * light)
   sketch.taper(knee.mix(ankle, 0.66), ankle, 4.2, 3.3, coral * light)
   sketch.taper(
     ankle - vec2(1.5, 2.6),
-    pedal + vec2(7, 3.4).rotate(toes),
+    sole + vec2(7, 3.4).rotate(toes),
     4,
     2.5,
     black * (light * 1.6),

@@ -57,13 +57,13 @@ fn specks_in(world: World, shot: Shot) -> Specks {
 
 fn behind_wheels(world: World) -> Sketch {
   var sketch = Sketch(world.bike.rear.hub, world.bike.heading())
-  figure.sketch_far_side(edit sketch, world.rider)
+  figure.sketch_far_side(edit sketch, world.rider, world.footfall())
   sketch
 }
 
 fn before_wheels(world: World, shot: Shot) -> Sketch {
   var sketch = Sketch(world.bike.rear.hub, world.bike.heading())
   frame.sketch(edit sketch)
-  figure.sketch_near_side(edit sketch, world.rider, shot.time)
+  figure.sketch_near_side(edit sketch, world.rider, world.footfall(), shot.time)
   sketch
 }
