@@ -60,10 +60,12 @@ header .segmented button { flex: 1; padding-inline: 0; }
 .rack .tread { top: 12px; width: 42px; fill: #c4d3cf; }
 .rack strong { bottom: 22px; }
 .rack small { bottom: 7px; color: #c4d3cf; font-size: 12px; }
-.rack .remarks { top: -14px; display: flex; gap: 4px; font-size: 11px; white-space: nowrap; }
+.rack .remarks { top: -14px; left: 0; display: flex; flex-wrap: wrap; justify-content: end; gap: 2px 4px; font-size: 11px; white-space: nowrap; }
 .rack .remarks span { padding: 2px 6px; border-radius: 9px; background: #c4d3cf; color: #162628; }
 .rack .remarks .mixed { background: var(--sun); }
 .rack .remarks .dabs { background: #86c3c8; }
+/* A third remark takes a second line, so the tooth moves down. */
+.rack li:has(.remarks span:nth-child(3)) .tread { top: 25px; }
 .progress { margin-top: 10px; }
 .progress svg { display: block; width: 100%; overflow: visible; }
 .progress p { margin: 3px 0 0; font-variant-numeric: tabular-nums; }
@@ -72,7 +74,7 @@ header .segmented button { flex: 1; padding-inline: 0; }
 .progress .loam { fill: #86683f; }
 .progress .gravel { fill: #a5a39d; }
 .progress .water { fill: #86c3c8; }
-.toasts { --toasts-inset: auto auto 96px var(--edge); }
+.toasts { --beside-dab: calc(var(--edge) + 50px); --toasts-inset: auto auto 96px var(--beside-dab); max-width: calc(100% - var(--beside-dab) - var(--edge)); }
 
 /* The controls for a trial lie over the earth, below the bike. */
 .trials {
@@ -87,6 +89,7 @@ header .segmented button { flex: 1; padding-inline: 0; }
   position: fixed; left: var(--edge); bottom: 90px; flex-direction: column; gap: 1px; width: 44px; height: 48px; padding: 0;
   font-size: 13px; line-height: 1.2; touch-action: none;
 }
+.dab[aria-disabled="true"] { opacity: 1; background: rgb(22 38 40 / 0.9); color: #8a9996; }
 
 /* The board and the report */
 dialog.results { width: 600px; max-width: calc(100% - 2 * var(--edge)); max-height: calc(100% - 2 * var(--edge)); overflow-y: auto; }
@@ -135,11 +138,12 @@ dialog.results { width: 600px; max-width: calc(100% - 2 * var(--edge)); max-heig
   aside .row { flex-wrap: wrap; }
   .rack { max-width: calc(100% - var(--beside-rack)); bottom: 60px; }
   .trials { bottom: 60px; }
+  .dab { bottom: 106px; }
   dialog.results { padding: 12px; }
   .summary { font-size: 13px; }
   .results :is(th, td) { padding-inline: 4px; font-size: 13px; }
   .stretches :is(th, td:first-child, td:nth-child(5)) { white-space: normal; }
-  .toasts { --toasts-inset: auto auto 148px var(--edge); }
+  .toasts { --toasts-inset: auto auto 158px var(--beside-dab); }
   .throttle { height: 52px; flex-direction: column; align-items: start; justify-content: center; }
 }
 
@@ -152,7 +156,7 @@ dialog.results { width: 600px; max-width: calc(100% - 2 * var(--edge)); max-heig
   .progress svg { display: none; }
   .rack { bottom: 28px; max-width: 200px; }
   .trials { bottom: 28px; }
-  .toasts { --toasts-inset: auto auto 110px var(--edge); }
+  .toasts { --toasts-inset: auto auto 110px var(--beside-dab); }
   dialog.results { padding: 8px 12px; }
   .results :is(th, td, .summary) { font-size: 13px; }
   .throttle { height: 24px; flex-direction: row; align-items: center; justify-content: space-between; }
@@ -165,11 +169,17 @@ dialog.results { width: 600px; max-width: calc(100% - 2 * var(--edge)); max-heig
   .trials select { width: 100%; }
   .trials button { flex: auto; min-width: 0; padding-inline: 0; }
 }
+@media (max-width: 520px) { .dab { bottom: 131px; } }
+@media (max-height: 520px) { .dab { bottom: 99px; } }
+
+/* On the smallest, the workbench comes down to them, so Dab goes beside them. */
+@media (max-width: 620px) and (max-height: 360px), (max-height: 330px) { .dab { left: 144px; bottom: 28px; } }
 
 /* A tall one has room for them above the rack. */
 @media (max-width: 450px) and (min-height: 780px) {
   :root { --beside-rack: 16px; }
   .trials { bottom: 158px; flex-wrap: nowrap; width: calc(100% - 2 * var(--edge)); }
   .trials select { width: auto; }
-  .toasts { --toasts-inset: auto auto 202px var(--edge); }
+  .dab { bottom: 198px; }
+  .toasts { --toasts-inset: auto auto 202px var(--beside-dab); }
 }

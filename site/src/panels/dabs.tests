@@ -1,5 +1,8 @@
-import test_tabs { BrowserTab, css, wait }
-import ./trials { begin_trial, visit }
+import shading { vec2 }
+import test_tabs { BoundingBox, BrowserTab, css, wait }
+import ../outing { Outing }
+import ../tooth
+import ./trials { begin_trial, covers_bike, is_inside, visit, windows }
 
 with test_tabs
 
@@ -198,4 +201,79 @@ test "she can't dab in a trial, and a press then isn't saved for the next run" {
   expect is_ready(tab)
   restart(tab)
   expect verdicts(tab).size == 2 and not tab.has_text(css(".rack"), "dab")
+}
+
+const phones: [(Int, Int); _] = [(390, 760), (800, 380)]
+
+test "on a phone, a second finger dabs while the first holds the throttle" {
+  set_time_limit(8m)
+  (width, height) = each(phones)
+  tab = visit(has_touch_screen: true)
+  tab.resize(width, height)
+  tab.finger_down(css("canvas"), F64(width) / 3.0, F64(height) * 0.6)
+  wait(3s)
+  expect tab.texts(css(".dab")) == ["Dab D"] and speed(tab) == 22
+
+  // A thumb seldom keeps still.
+  tab.finger_down("Dab", 20.0, 40.0, finger: 2)
+  tab.finger_move("Dab", 30.0, 5.0, finger: 2)
+  tab.finger_up(2)
+  wait(500ms)
+  expect 32 <= speed(tab) <= 46 and not is_ready(tab) and tab.is_visible("Throttle 33%")
+
+  tab.finger_up()
+  restart(tab)
+  expect remarks(tab) == ["1 dab"]
+}
+
+test "in a window of any shape, all three of a record's remarks can be read" {
+  set_time_limit(8m)
+  tab = visit(has_touch_screen: each(false, true))
+  ride_alone_with_every_remark(tab)
+  for (width, height) in windows[..] + phones {
+    tab.resize(width, height)
+    rack = tab.bounding_box(css(".rack"))
+    boxes = tab.bounding_boxes(css(".remarks span"))
+    others = tab.bounding_boxes(css(".rack :is(.tread, strong, small), .trials, .dab"))
+    expect boxes.size == 3 and is_inside(rack, width, height)
+    for box in boxes {
+      expect box.x >= rack.x and box.x + box.width <= rack.x + rack.width and box.y >= rack.y
+      expect boxes.count(it => it.overlaps(box)) == 1 and others.all(it => not it.overlaps(box))
+    }
+  }
+}
+
+test "in a window of any shape, Dab is a thumb wide, uncovered, and clear of the bike all lap" {
+  set_time_limit(8m)
+  tab = visit(has_touch_screen: each(false, true))
+  for _ in 0..4 { restart(tab) }
+
+  // Mine makes the workbench taller, and bogging down brings up a toast.
+  tab.press_in(css(".carving"), "up")
+  tab.click("Slick")
+  tab.key_down("1")
+  expect test_tabs.becomes_true(70s, () => tab.has_text(css("body"), "She bogged down"))
+
+  shapes = windows[..] + phones
+  var boxes = List<BoundingBox>()
+  for (width, height) in shapes {
+    tab.resize(width, height)
+    box = tab.bounding_box("Dab")
+    expect is_inside(box, width, height) and box.width >= 44.0 and box.height >= 44.0
+    expect is_inside(tab.bounding_box(css(".toasts")), width, height)
+    others = tab.bounding_boxes(css(".panel, .rack, .throttle, .trials, .toasts"))
+    expect others.all(it => not it.overlaps(box))
+    boxes.push(box)
+  }
+
+  for level in [3, 9] {
+    var outing = Outing(tooth.blocks)
+    while outing.world.records.is_empty() {
+      outing.world.dab()
+      for _ in 0..6 { outing.step(F32(level) / 9, false) }
+      for k, (width, height) in shapes {
+        expect not covers_bike(boxes[k], outing, vec2(F32(width), F32(height)))
+      }
+    }
+  }
 }

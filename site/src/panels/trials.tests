@@ -151,7 +151,7 @@ fn bike_outline(outing: Outing) -> List<Vec2> {
   points
 }
 
-fn covers_bike(box: BoundingBox, outing: Outing, window: Vec2) -> Bool {
+pub fn covers_bike(box: BoundingBox, outing: Outing, window: Vec2) -> Bool {
   view = outing.camera.shot(outing.world.bike, window, 0).camera()
   bike_outline(outing).map(place => (place - view.top_left) / view.size * window).any(pixel => {
     box.x < F64(pixel.x) < box.x + box.width and box.y < F64(pixel.y) < box.y + box.height
