@@ -5,9 +5,11 @@ import graphics
 import icons { Icon }
 import site
 import widgets/toasts
+import ./bike { Bike }
 import ./clogging
 import ./draw/scene
 import ./fender
+import ./foot { Foot }
 import ./grains { Grains }
 import ./hand { Hand }
 import ./panels/dabs { DabButton, is_dab_key }
@@ -38,6 +40,11 @@ claim never uses clogging.shed except [World.move_mud]
 
 // The fender is only knocked between runs.
 claim never uses fender.knock_clean except [World.end_run]
+
+// Only her foot pushes off, and only in a dab that the run has counted.
+claim never uses Bike.push_off except [Foot.step]
+claim never uses Foot.dab except [World.dab]
+claim never uses World.dab except [Session.dab]
 
 var screen: HTMLCanvasElement? = none
 var has_gpu: Bool? = none

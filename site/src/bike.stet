@@ -65,6 +65,11 @@ pub fn Bike.push(self, throttle: F32) -> F32 {
 
 // Her foot adds this much speed along the bike. Returns false if she's in the air, where it can't.
 pub fn Bike.push_off(edit self, grains: Grains, speed: F32) -> Bool {
+  // Only grains can be pushed on.
+  claim if is_off_the_ground(old @rear, grains) and is_off_the_ground(old @front, grains) {
+    not result and identical(self, old self)
+  }
+
   is_down = Patch.under(@rear, grains).is_touching() or Patch.under(@front, grains).is_touching()
   if not is_down { return false }
 

@@ -2,6 +2,7 @@
 import shading { Vec2, mix, saturate, smoothstep, vec2 }
 import ./bike { Bike, top_rim_speed }
 import ./grains { Grains }
+import ./patch { is_off_the_ground }
 import ./trail
 import ./world { steps_per_second }
 
@@ -24,6 +25,9 @@ const rest_steps = 2 * steps_per_second
 // `swing` is how many steps of a dab she has got through, and is none with her foot on its pedal.
 // `rest` is how many she has to ride before the next.
 pub type Foot { pub readonly swing: Int? = none, pub readonly rest: Int = 0 }
+  claim 0 <= @rest <= 120
+  // Nothing but riding shortens her rest.
+  claim every method except [step] { @rest >= old @rest }
 
 pub fn Foot.new() -> Foot { Foot {} }
 
@@ -31,6 +35,9 @@ pub fn Foot.is_ready(self) -> Bool { @rest == 0 and @swing is none }
 
 // Returns false if she isn't ready.
 pub fn Foot.dab(edit self) -> Bool {
+  claim result == (old @rest == 0 and old @swing is none)
+  claim if result { @rest == 120 and @swing == 0 } else { identical(self, old self) }
+
   if not @is_ready() { return false }
   (@swing, @rest) = (0, rest_steps)
   true
@@ -38,6 +45,12 @@ pub fn Foot.dab(edit self) -> Bool {
 
 // In the air there's nothing to push on, so her foot waits for the ground.
 pub fn Foot.step(edit self, edit bike: Bike, grains: Grains) {
+  claim @rest == max(old @rest - 1, 0)
+  claim if old @swing is none { @swing is none and identical(bike, old bike) }
+  claim if is_off_the_ground(old bike.rear, grains) and is_off_the_ground(old bike.front, grains) {
+    identical(bike, old bike)
+  }
+
   if @rest > 0 { @rest -= 1 }
   swing = @swing else return
   is_pushing = lowering_steps <= swing < lift_off

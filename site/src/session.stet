@@ -23,6 +23,8 @@ pub fn Session.can_dab(self) -> Bool { not @is_trial() and @ordinary.world.foot.
 
 // A dab would make a trial unfair.
 pub fn Session.dab(edit self) {
+  claim if old @is_trial() { identical(self, old self) }
+
   if not @is_trial() { @ordinary.world.dab() }
 }
 

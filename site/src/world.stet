@@ -41,6 +41,8 @@ pub type World {
   pub readonly time: F64 = 0.0,
   rng: random.Rng,
 }
+  // Nothing but riding shortens her rest between dabs, and the end of a run doesn't.
+  claim every method except [step] { @foot.rest >= old @foot.rest }
 
 pub fn World.new(seed: Int, tooth: Tooth) -> World {
   var rng = random.new(seed)
@@ -58,6 +60,17 @@ pub fn World.fit(edit self, tooth: Tooth) { @bike.fit(tooth) }
 
 // Does nothing unless she's ready.
 pub fn World.dab(edit self) {
+  // A dab is counted, and begins two seconds' rest. Any other press changes nothing.
+  claim if old @foot.rest == 0 and old @foot.swing is none {
+    @foot.rest == 120 and @foot.swing == 0 and identical(self, World {
+      ..old self,
+      foot: @foot,
+      run: Run { ..old @run, dabs: old @run.dabs + 1 },
+    })
+  } else {
+    identical(self, old self)
+  }
+
   if @foot.dab() { @run.dabs += 1 }
 }
 
@@ -66,6 +79,13 @@ pub fn World.footfall(self) -> Footfall { @foot.footfall(@bike, @grains) }
 // The throttle runs from 0 to 1.
 pub fn World.step(edit self, throttle: F32, control: Control = :held) {
   claim keeps_every_soil(old @grains, @grains)
+  claim @foot.rest == max(old @foot.rest - 1, 0)
+  claim if old @foot.swing is none { @foot.swing is none }
+  claim if @records.size == old @records.size {
+    @run.dabs == old @run.dabs
+  } else {
+    has_handed_in_dabs(old self, self)
+  }
 
   @time += step_seconds
   @foot.step(edit @bike, @grains)
@@ -118,6 +138,7 @@ fn World.tend_trail(edit self) {
 // Keeps a record of the fender, and begins the next run with a clean one.
 pub fn World.end_run(edit self, ending: Ending) {
   claim keeps_every_soil(old @grains, @grains)
+  claim has_handed_in_dabs(old self, self)
 
   @records.push(Record {
     ending,
@@ -135,6 +156,13 @@ pub fn World.end_run(edit self, ending: Ending) {
   fender.knock_clean(@bike, edit @grains, edit @rng)
   @wave_aside()
   if @has_walked_back { @walk_back() } else { @ride_on() }
+}
+
+// There's one new record, which has the run's dabs, and the next run begins with none.
+spec fn has_handed_in_dabs(before: World, after: World) -> Bool {
+  after.records.size == before.records.size + 1
+    and after.records[before.records.size].dabs == before.run.dabs
+    and after.run.dabs == 0
 }
 
 pub fn World.collect_records(edit self) -> List<Record> { replace(edit @records, []) }
