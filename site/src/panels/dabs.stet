@@ -1,5 +1,4 @@
 // The key and the button that ask for a dab.
-import widgets/shortcuts
 
 // Shift is allowed, since some keyboards need it held for the throttle's digits.
 pub fn is_dab_key(event: KeyEvent) -> Bool {
@@ -18,7 +17,7 @@ pub view DabButton(is_ready: Bool, on.dab) {
     on.click={if event.click_count == 0 { on.dab() }}
     on.keydown.enter={if event.repeat { event.prevent_default() }}
   >
-    "Dab" <shortcuts.KeyCaps keys="d"/>
+    "Dab" <kbd>"D"</kbd>
   </button>
 }
 
