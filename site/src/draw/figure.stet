@@ -25,14 +25,15 @@ const shade: F32 = 0.5
 
 data Pose { hip: Vec2, shoulder: Vec2 }
 
-// She rises out of the saddle and lowers her shoulders to sprint. To dab, she drops in front of it.
+// She rises out of the saddle and lowers her shoulders to sprint. To dab, she drops in front of it,
+// and sits up.
 fn pose_of(rider: Rider, footfall: Footfall) -> Pose {
   sprint = smoothstep(0.55, 0.95, rider.effort)
   bob = sin(rider.crank * 2) * rider.effort * 1.3
   riding = vec2(39 + sprint * 11, max(74 + sprint * 5 + bob - rider.sag * 0.6, 73))
   hip = riding.mix(vec2(62, sole_of(footfall).y + 100), footfall.reach)
   lean = 0.88 - rider.effort * 0.26 - sprint * 0.1 - rider.sag * 0.02
-  Pose { hip, shoulder: hip + direction(lean) * back_length }
+  Pose { hip, shoulder: hip + direction(mix(lean, 0.98, footfall.reach)) * back_length }
 }
 
 fn sole_of(footfall: Footfall) -> Vec2 {
