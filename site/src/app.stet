@@ -125,16 +125,49 @@ fn report(record: Record) {
   }
 }
 
-// A key that's let go in another window is never reported.
-task release_on_leaving {
-  loop {
-    await Window.wait_for(["blur"])
+// Whenever the page might not hear a key or pointer come up, it lets go of it. This listens on the
+// window, which hears what happens in a dialog or a notice too.
+fn listen_for_letting_go() {
+  window.on_keyup(event => @hand.key_up(event.code), capture: true)
+  window.on_blur(_ => @hand = Hand())
+  document.on_visibilitychange(_ => @hand = Hand())
+
+  // The browser keeps all input to itself while one of its lists or menus is open.
+  window.on_mousedown(event => if list_of(event) is not none { @hand = Hand() }, capture: true)
+  window.on_keydown(event => let_go_for_key(event), capture: true)
+
+  // A finger that keeps still asks for a menu too, and is told if one opens.
+  window.on_contextmenu(
+    event => if event.pointer_type == "touch" { @hand.release_keys() } else { @hand = Hand() },
+    capture: true,
+  )
+}
+
+fn list_of(event: Event) -> HTMLSelectElement? { event.target?.as<HTMLSelectElement>() }
+
+fn let_go_for_key(event: KeyboardEvent) {
+  // A Mac doesn't report a key that comes up while Command is down.
+  if event.meta_key { @hand.release_keys() }
+
+  list = list_of(event) else return
+  is_arrow = event.key is "ArrowUp" | "ArrowDown"
+  if event.key is " " | "Enter" | "F4" or is_arrow and event.alt_key {
     @hand = Hand()
+  } else if is_arrow {
+    let_go_if_it_opens(list)
   }
 }
 
+// An arrow opens a list on a Mac, but not elsewhere. An older browser can't say whether it has.
+action let_go_if_it_opens(list: HTMLSelectElement) {
+  overlap if running
+
+  _ = await Window.next_frame()
+  if list.matches(":open") catch _ { true } { @hand = Hand() }
+}
+
 view Page() {
-  <main class="dark" on.keydown={key_down(event)} on.keyup={@hand.key_up(event)}>
+  <main class="dark" on.mount={listen_for_letting_go()} on.keydown={key_down(event)}>
     <Trail/>
     <header class="panel">
       <h1>"Tread in Wet Clay"</h1>

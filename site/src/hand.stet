@@ -34,15 +34,17 @@ pub fn Hand.release(edit self, holder: Holder) { @holds.retain(it => it.holder !
 // The keys 1 to 9 hold the throttle at that many ninths.
 pub fn Hand.key_down(edit self, event: KeyEvent) {
   digit = event.key.to_int() else return
-  if digit >= 1 { @press(:keyboard(event.code), F32(digit) / 9) }
+  if digit >= 1 and not event.meta { @press(:keyboard(event.code), F32(digit) / 9) }
 }
 
-pub fn Hand.key_up(edit self, event: KeyEvent) { @release(:keyboard(event.code)) }
+pub fn Hand.key_up(edit self, code: Str) { @release(:keyboard(code)) }
+
+pub fn Hand.release_keys(edit self) { @holds.retain(it => it.holder is not :keyboard(_)) }
 
 test "a key is let go even if Shift has changed its name" {
   var hand = Hand()
   hand.key_down(KeyEvent { key: "9", code: "Digit9", shift: true })
   expect hand.throttle() == 1
-  hand.key_up(KeyEvent { key: "ç", code: "Digit9" })
+  hand.key_up("Digit9")
   expect hand.throttle() is none
 }
