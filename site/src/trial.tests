@@ -33,6 +33,26 @@ test "a slick at throttle 5 bogs in the second clay" {
   expect is_near([F32(report.steps()) / 60, F32(report.splits[4].steps) / 60], [35.4, 14.6], 0.051)
 }
 
+// The tooth in each of its fourteen places on the workbench.
+fn positions(drawn: Tooth) -> List<Tooth> {
+  List.filled_by(14, shift => {
+    var moved = copy drawn
+    for sector, height in drawn.heights { moved.heights[(sector + shift) % 14] = height }
+    moved
+  })
+}
+
+const scoop = Tooth { heights: [0, 0, 0, 1, 2, 3, 4, 5, 6, 7, 7, 0, 0, 0] }
+
+test "Block and Scoop keep their results in all fourteen positions" {
+  set_time_limit(4m)
+  (pattern, level, steps, grains) = each((blocks, 7, 1478, 330), (scoop, 9, 1252, 507))
+  drawn = positions(pattern)[each(0..14)]
+  report = unwatched(Setup { tooth: drawn, level })
+  expect report.outcome == :lapped and report.steps() == steps and report.spots.size == grains
+  expect report.tooth == drawn
+}
+
 test "time counts for the furthest stretch that the hub has reached" {
   var splits = List<Split>()
   for x in [60, 59, 149, 150, 149, 20, 1449, 1450, 2150, 2850, 4150, 5050, 5659, 60] {

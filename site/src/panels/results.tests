@@ -299,6 +299,69 @@ test "a carved tooth's report outlasts a reload, and Fit brings it back and leav
   expect fitted(tab) == second
 }
 
+// Block, one sector to the left.
+const shifted_block = Tooth { heights: [0, 0, 0, 5, 6, 6, 6, 6, 5, 0, 0, 0, 0, 0] }
+
+fn carve(tab: BrowserTab, carved: Tooth) {
+  tab.store(:local, "bench", json.encode(Bench { fitted: carved, own: carved }))
+}
+
+fn stretches(tab: BrowserTab) -> List<List<Text>> { [1, 2, 3, 4].map(it => column(tab, it)).list() }
+
+test "Block ties with itself carved one sector to the left, which keeps its own row and shape" {
+  set_time_limit(8m)
+  is_watched = each(false, true)
+  tab = visit()
+  choose_throttle(tab, 4)
+  try_out(tab, "Block")
+  expect summary(tab)[1..] == ["Lap in 42.4 s", "Leads the board", "3 grains on the fender"]
+  blocks_stretches = stretches(tab)
+  tab.click("Close")
+
+  carve(tab, shifted_block)
+  drawn = fitted(tab)
+  begin_trial(tab)
+  expect fitted(tab) == drawn
+  if is_watched { wait(43s) } else { skip(tab) }
+  expect summary(tab)
+    == ["Carved at throttle 4", "Lap in 42.4 s", "Number 2 on the board", "3 grains on the fender"]
+  expect stretches(tab) == blocks_stretches and column(tab, 5).all(it => it == "0.0 s")
+  tab.click("Close")
+  expect board(tab) == ["1 Block Lap in 42.4 s", "2 Carved Lap in 42.4 s"]
+
+  tab.click("Slick")
+  open_row(tab, 2)
+  expect tab.attribute(css(".board tr:nth-child(2 of :has(.row-link)) polygon"), "points")
+      is some(corners)
+    and corners.contains("3,9 3,4 4,4 4,3")
+  tab.click("Fit")
+  expect fitted(tab) == drawn and tab.attribute("Mine", "aria-pressed") == "true"
+}
+
+// The program saved this when a trial's result depended on where its tooth was drawn.
+const old_boards = concat([
+  `{"boards":[[],[],[],[{"tooth":{"heights":[0,0,0,5,6,6,6,6,5,0,0,0,0,0]},"level":4,`,
+  `"outcome":{"bogged":0.6896364},"splits":[{"steps":83,"steps_spinning":0,"mud":1122},`,
+  `{"steps":562,"steps_spinning":6,"mud":241747},{"steps":314,"steps_spinning":0,"mud":142718},`,
+  `{"steps":240,"steps_spinning":0,"mud":111953},{"steps":1266,"steps_spinning":906,"mud":606435}],`,
+  `"spots":[894226,905334,917056,917076,929882,939296,939558,939390,939744,939064,947102,962542,`,
+  `962404,958264,969454,973458,972776,969578,984490,984970,985072,984754,995812,995806,1029404,`,
+  `1040186,1074826,1071192,1071346]}],[],[],[],[],[]]}`,
+]).utf8_lossy()
+
+test "a row that was saved with a worse result stays until its tooth is tried again" {
+  set_time_limit(8m)
+  tab = visit()
+  tab.store(:local, "boards", old_boards)
+  reload(tab)
+  choose_throttle(tab, 4)
+  expect board(tab) == ["1 Carved Bogged at 69%"]
+
+  carve(tab, shifted_block)
+  try_all(tab, ["Mine"])
+  expect board(tab) == ["1 Carved Lap in 42.4 s"]
+}
+
 test "damaged boards start empty, the rack and tooth are kept, and the next trial is saved" {
   set_time_limit(8m)
   tab = visit()
