@@ -53,6 +53,29 @@ test "Block and Scoop keep their results in all fourteen positions" {
   expect report.tooth == drawn
 }
 
+fn tooth_ridden(trial: Trial) -> Tooth { trial.outing.world.bike.rear.tooth }
+
+type Period = Int where 1 <= it <= 14
+
+// A short part that's repeated makes the ties that a rule for choosing a position could get wrong.
+test "wherever a tooth is drawn, its trial begins on the same bike, with one of its positions" (
+  sample: Tooth,
+  has_few_heights: Bool,
+  period: Period,
+) {
+  set_time_limit(4m)
+  var drawn = copy sample
+  for sector in 0..14 {
+    drawn.heights[sector] = sample.heights[sector % period] % (if has_few_heights { 2 } else { 8 })
+  }
+
+  first = Trial(Setup { tooth: drawn, level: 7 })
+  expect positions(drawn).has(tooth_ridden(first))
+  for moved in positions(drawn) {
+    expect Trial(Setup { tooth: moved, level: 7 }).outing.world.bike == first.outing.world.bike
+  }
+}
+
 test "time counts for the furthest stretch that the hub has reached" {
   var splits = List<Split>()
   for x in [60, 59, 149, 150, 149, 20, 1449, 1450, 2150, 2850, 4150, 5050, 5659, 60] {
@@ -76,20 +99,24 @@ fn grains_below_knobs(world: World, tooth: Tooth) -> u32 {
   count
 }
 
-test "at each throttle, a drawn tooth's trial is a first visit's run with that key held" {
+test "at each throttle, a drawn tooth's trial is a first visit's run on one of its positions" {
   set_time_limit(4m)
   level = each(1..=9)
   var rng = random.new(level)
   setup = Setup { tooth: random_tooth(edit rng), level }
 
-  var trial = Trial(setup), plain = World(1, setup.tooth), report: Report? = none
+  var trial = Trial(setup)
+  ridden = tooth_ridden(trial)
+  expect positions(setup.tooth).has(ridden)
+
+  var plain = World(1, ridden), report: Report? = none
   var furthest: F32 = 0, steps: [u32; 7] = [0; 7], mud: [u32; 7] = [0; 7]
   while report is none {
     expect plain.records.is_empty()
     furthest = max(furthest, plain.bike.rear.hub.x)
     stretch = [150, 1450, 2150, 2850, 4150, 5050].count(start => furthest >= F32(start))
     steps[stretch] += 1
-    mud[stretch] += grains_below_knobs(plain, setup.tooth)
+    mud[stretch] += grains_below_knobs(plain, ridden)
 
     report = trial.step(is_close: rng.below(2) == 0)
     plain.step(F32(level) / 9)
@@ -97,7 +124,9 @@ test "at each throttle, a drawn tooth's trial is a first visit's run with that k
   }
 
   (found, record) = (report else panic("it has ended"), plain.records[0])
-  expect found == unwatched(setup)
+  expect found == unwatched(setup) and found.tooth == setup.tooth
+  moved = positions(setup.tooth)[1 + rng.below(13)]
+  expect unwatched(Setup { tooth: moved, level }) == Report { ..found, tooth: moved }
   expect found.outcome == (if record.share == 1 { :lapped } else { :bogged(record.share) })
   expect found.spots.map(fender.splat_at) == record.spatter
   expect (F32(found.steps()) / 60 - record.seconds).abs() < 0.005
