@@ -23,6 +23,70 @@ pub fn Tooth.groove_room(self) -> Int {
   (@tallest() * tooth_width - @heights.sum()) * (sector_count / tooth_width)
 }
 
+// The same tread, drawn this many sectors further left.
+fn Tooth.shifted(self, sectors: Size) -> Tooth {
+  claim every k in 0..tooth_width { result.heights[k] == @heights[(k + sectors) % tooth_width] }
+
+  var moved = copy self
+  for k in 0..tooth_width { moved.heights[k] = @heights[(k + sectors) % tooth_width] }
+  moved
+}
+
+// The one position that stands for all fourteen. It has the widest of the deepest grooves split
+// across the edges, as the patterns do.
+pub fn Tooth.centered(self) -> Tooth {
+  claim any sectors in 0..tooth_width { result == @shifted(sectors) }
+
+  lowest = @lowest_first()
+  groove = lowest.heights.find_where(it => it != lowest.heights[0]) else 0
+  prove every k in 0..tooth_width {
+    @shifted(k).shifted(groove / 2) == @shifted((k + groove / 2) % tooth_width)
+  } by {
+    shifts_add_up(self, k, groove / 2)
+  }
+
+  lowest.shifted(groove / 2)
+}
+
+// The position that would come first in a dictionary.
+fn Tooth.lowest_first(self) -> Tooth {
+  claim any sectors in 0..tooth_width { result == @shifted(sectors) }
+  claim every sectors in 0..tooth_width { result.heights <= @shifted(sectors).heights }
+
+  var lowest = @shifted(0)
+  for sectors in 1..tooth_width {
+    moved = @shifted(sectors)
+    if moved.heights < lowest.heights { lowest = moved }
+  }
+
+  lowest
+}
+
+proof fn shifts_add_up(drawn: Tooth, first: Size, second: Size) {
+  require first < tooth_width and second < tooth_width
+  claim drawn.shifted(first).shifted(second) == drawn.shifted((first + second) % tooth_width)
+}
+
+pub proof fn every_position_centers_alike(drawn: Tooth, sectors: Size) {
+  require sectors < tooth_width
+  claim drawn.shifted(sectors).centered() == drawn.centered()
+
+  spec moved = drawn.shifted(sectors)
+  prove every k in 0..tooth_width {
+    moved.shifted(k) == drawn.shifted((sectors + k) % tooth_width)
+  } by {
+    shifts_add_up(drawn, sectors, k)
+  }
+
+  prove every k in 0..tooth_width {
+    drawn.shifted(k) == moved.shifted((k + tooth_width - sectors) % tooth_width)
+  }
+
+  prove drawn.lowest_first().heights <= moved.lowest_first().heights
+  prove moved.lowest_first().heights <= drawn.lowest_first().heights
+  prove moved.lowest_first() == drawn.lowest_first()
+}
+
 // A place that the knife passes through. Its sector may be in a neighboring tooth.
 pub data Cut { sector: Int, height: KnobHeight }
 

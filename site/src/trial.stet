@@ -12,9 +12,10 @@ pub data Setup { tooth: Tooth, level: Level }
 // The last of the `splits` is for the furthest stretch that the rear hub has reached.
 pub type Trial { setup: Setup, pub readonly outing: Outing, splits: List<Split> = [] }
 
-// It takes over the camera that was watching her, if there is one.
+// A wheel that starts a little turned can end a ride quite differently, so the tooth is centered
+// first. It takes over the camera that was watching her, if there is one.
 pub fn Trial.new(setup: Setup, camera: Camera? = none) -> Trial {
-  var outing = Outing(setup.tooth)
+  var outing = Outing(setup.tooth.centered())
   if camera is some(watching) { outing.camera = watching }
   Trial { setup, outing }
 }

@@ -18,6 +18,9 @@ table Pattern | label: Str | tooth: Tooth {
   slick       | "Slick"    | tooth.slick
 }
 
+// A pattern's trial rides it just as it's drawn.
+expect Pattern.all.all(it => it.tooth.centered() == it.tooth)
+
 live saved = storage.slot("bench", Bench {})
 pub live carved = @saved.value.fitted
 
