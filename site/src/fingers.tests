@@ -44,3 +44,109 @@ test "a second finger works the buttons while the first holds the throttle" {
   wait(1s)
   expect runs(tab).size == 2
 }
+
+// What the thumb on the throttle does while another finger taps.
+type Thumb = stays | slides | lands_meanwhile | lifts_meanwhile
+
+fn Thumb.tap(self, tab: BrowserTab, button: Str) {
+  touch(tab, button)
+  match self {
+    :stays => {}
+    :slides => {
+      for x in [60.0, 130.0] { tab.finger_move(css("canvas"), x, 450.0) }
+      tab.finger_move(button, 18.0, 10.0, finger: 2)
+    }
+    :lands_meanwhile => hold_throttle(tab)
+    :lifts_meanwhile => tab.finger_up()
+  }
+
+  wait(50ms)
+  lift(tab, 2)
+}
+
+// All that a button can change, apart from how the ride goes.
+fn effects(tab: BrowserTab) -> List<Text> {
+  tab.texts(css("[aria-pressed=true], button:focus, .progress p, dialog h2, .remarks .dabs"))
+    + runs(tab)
+}
+
+const every_button: [Str; _] = [
+  "Spike",
+  "Scoop",
+  "File",
+  "Slick",
+  "Mine",
+  "Block",
+  "Close-up",
+  "Dab",
+  "Restart",
+  "Close-up",
+  "Trial",
+  "Skip",
+  "Close",
+  "Scoop",
+  "Board",
+  "Report for number 1, Block: Lap in 24.6 s",
+  "Fit",
+  "Board",
+  "Close",
+]
+
+test "each button does just what it does for one finger, whatever the thumb is doing" {
+  set_time_limit(8m)
+  thumb = each(Thumb.all)
+  var seen = List<List<Text>>()
+  for is_alone in [true, false] {
+    tab = phone()
+    for key in tab.stored_keys(:local) { tab.store(:local, key, none) }
+    tab.press_in(css(".carving"), "up")
+    if not is_alone and thumb is :stays | :slides { hold_throttle(tab) }
+    for k, button in every_button {
+      // A thumb can't come down on the scene while a dialog is open.
+      is_free = tab.count(css("dialog")) == 0
+      if is_alone or not is_free and thumb != :stays {
+        Thumb.stays.tap(tab, button)
+      } else {
+        if thumb == :lifts_meanwhile { hold_throttle(tab) }
+        thumb.tap(tab, button)
+        if thumb == :lands_meanwhile { tab.finger_up() }
+      }
+
+      if is_alone { seen.push(effects(tab)) } else { expect effects(tab) == seen[k] }
+    }
+
+    tab.close()
+  }
+}
+
+test "a second finger that slides off a button, or is interrupted, presses nothing" {
+  tab = phone()
+  hold_throttle(tab)
+  touch(tab, "Restart")
+  tab.finger_move(css("canvas"), 300.0, 450.0, finger: 2)
+  lift(tab, 2)
+  expect tab.is_visible("Throttle 33%")
+
+  touch(tab, "Restart")
+  tab.cancel_touch()
+  wait(50ms)
+  expect runs(tab).is_empty() and tab.is_visible("Throttle 0%")
+}
+
+test "a finger doesn't press a button that the board has covered since it came down" {
+  tab = phone()
+  tab.finger_down("Restart", 14.0, 14.0)
+  tap(tab, "Board")
+  lift(tab, 1)
+  expect tab.count(css("dialog")) == 1 and runs(tab).is_empty()
+}
+
+test "a second finger that's held on Dab gives only one dab" {
+  tab = phone()
+  hold_throttle(tab)
+  touch(tab, "Dab")
+  wait(3s)
+  lift(tab, 2)
+  tap(tab, "Restart")
+  expect tab.texts(css(".remarks .dabs")) == ["1 dab"]
+}
