@@ -9,6 +9,7 @@ import ./bike { Bike }
 import ./clogging
 import ./draw/scene
 import ./fender
+import ./fingers
 import ./foot { Foot }
 import ./grains { Grains }
 import ./hand { Hand }
@@ -125,6 +126,11 @@ fn report(record: Record) {
   }
 }
 
+fn listen() {
+  listen_for_letting_go()
+  fingers.listen_for_taps()
+}
+
 // Whenever the page might not hear a key or pointer come up, it lets go of it. This listens on the
 // window, which hears what happens in a dialog or a notice too.
 fn listen_for_letting_go() {
@@ -167,7 +173,7 @@ action let_go_if_it_opens(list: HTMLSelectElement) {
 }
 
 view Page() {
-  <main class="dark" on.mount={listen_for_letting_go()} on.keydown={key_down(event)}>
+  <main class="dark" on.mount={listen()} on.keydown={key_down(event)}>
     <Trail/>
     <header class="panel">
       <h1>"Tread in Wet Clay"</h1>

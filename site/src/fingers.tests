@@ -92,31 +92,33 @@ const every_button: [Str; _] = [
   "Close",
 ]
 
+// What the page shows after each tap. With no thumb, the finger is alone.
+fn walk(thumb: Thumb?) -> List<List<Text>> {
+  tab = phone()
+  for key in tab.stored_keys(:local) { tab.store(:local, key, none) }
+  tab.press_in(css(".carving"), "up")
+  if thumb is some(:stays | :slides) { hold_throttle(tab) }
+
+  var seen = List<List<Text>>()
+  for button in every_button {
+    // The thumb can't reach the scene anew while a dialog is open.
+    move = if tab.count(css("dialog")) == 0 { thumb else :stays } else { Thumb.stays }
+    if move == :lifts_meanwhile { hold_throttle(tab) }
+    move.tap(tab, button)
+    if move == :lands_meanwhile { tab.finger_up() }
+    seen.push(effects(tab))
+  }
+
+  // The visit took 10 ms. This lets the next walk begin at the same point between two frames.
+  tab.close()
+  wait(40ms)
+  seen
+}
+
 test "each button does just what it does for one finger, whatever the thumb is doing" {
   set_time_limit(8m)
-  thumb = each(Thumb.all)
-  var seen = List<List<Text>>()
-  for is_alone in [true, false] {
-    tab = phone()
-    for key in tab.stored_keys(:local) { tab.store(:local, key, none) }
-    tab.press_in(css(".carving"), "up")
-    if not is_alone and thumb is :stays | :slides { hold_throttle(tab) }
-    for k, button in every_button {
-      // A thumb can't come down on the scene while a dialog is open.
-      is_free = tab.count(css("dialog")) == 0
-      if is_alone or not is_free and thumb != :stays {
-        Thumb.stays.tap(tab, button)
-      } else {
-        if thumb == :lifts_meanwhile { hold_throttle(tab) }
-        thumb.tap(tab, button)
-        if thumb == :lands_meanwhile { tab.finger_up() }
-      }
-
-      if is_alone { seen.push(effects(tab)) } else { expect effects(tab) == seen[k] }
-    }
-
-    tab.close()
-  }
+  alone = walk(none)
+  for thumb in Thumb.all { expect walk(thumb) == alone }
 }
 
 test "a second finger that slides off a button, or is interrupted, presses nothing" {
