@@ -382,7 +382,7 @@ test "whatever a second finger does during a stroke, the tooth is what the first
 }
 
 // The outline has a corner on the casing at each end, and two corners for each sector.
-fn tooth_shown(tab: BrowserTab) -> List<Int> {
+pub fn tooth_shown(tab: BrowserTab) -> List<Int> {
   points = tab.attribute(css(".tooth"), "points") else panic("the tooth has an outline")
   depths = points.split(' ').list().filter_map(corner => corner.cut(',').1?.to_int())
   List.filled_by(tooth.tooth_width, k => 9 - depths[1 + 2 * k])
@@ -497,7 +497,7 @@ test "each run leaves its fender on the rack, newest first" {
 }
 
 // The first four runs are hers, and any more are mine.
-fn add_record(tab: BrowserTab) {
+pub fn add_record(tab: BrowserTab) {
   if tab.count(css(".rack li")) >= 4 {
     tab.key_down("9")
     wait(2s)
@@ -515,7 +515,7 @@ fn tab_with_full_rack() -> BrowserTab {
 }
 
 // Whether the record in this place, counting from 1, is wholly inside the rack and the window.
-fn shows_record(tab: BrowserTab, place: Int) -> Bool {
+pub fn shows_record(tab: BrowserTab, place: Int) -> Bool {
   selector = css(".rack li:nth-child({place})")
   if not tab.is_visible(selector) { return false }
   (card, rack) = (tab.bounding_box(selector), tab.bounding_box(css(".rack")))

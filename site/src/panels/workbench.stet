@@ -43,7 +43,9 @@ pub view Workbench() {
 }
 
 view Choice(label: Str, choice: Tooth) {
-  <button class="small" aria-pressed={@carved == choice} on.click={fit(choice)}>{label}</button>
+  <button class="small" aria-pressed={@carved == choice} on.click={fit(choice)}>
+    <span>{label}</span>
+  </button>
 }
 
 // The pointer that's carving, and where it last was.
