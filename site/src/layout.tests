@@ -1,6 +1,13 @@
+import json
+import random
+import shading { vec2 }
 import test_tabs { BoundingBox, BrowserTab, css, wait }
 import ./app { add_record, shows_record, tooth_shown }
+import ./board { Boards, numbered_tooth, report_of }
+import ./outing { Outing }
 import ./panels/trials { begin_trial, is_inside, runs, visit }
+import ./tooth
+import ./wheel
 
 with test_tabs
 
@@ -89,4 +96,140 @@ test "on a short upright phone, the workbench and Board can be touched, and each
   expect_whole_hint(tab, "Let go to coast", width, height)
   begin_trial(tab)
   expect_whole_hint(tab, "This is a trial", width, height)
+}
+
+fn is_promised(width: Int, height: Int) -> Bool {
+  [(568, 320), (740, 280), (320, 454)].any(least => width >= least.0 and height >= least.1)
+}
+
+// The least windows, those on each side of where the styles change, and others at random.
+fn shapes() -> List<(Int, Int)> {
+  var found = List<(Int, Int)>(), rng = random.new(1)
+  for width in [320, 360, 450, 521, 567, 568, 620, 621, 740, 779, 780, 1280] {
+    for height in [280, 320, 360, 361, 454, 520, 521, 620, 621, 700, 780] {
+      found.push((width, height))
+    }
+  }
+
+  for _ in 0..60 { found.push((320 + rng.below(800), 280 + rng.below(600))) }
+  found.filter(it => is_promised(it.0, it.1))
+}
+
+// It has Mine, a full rack, a full board, and all three notices: a bog's, the storage's, and that
+// there's no GPU.
+fn busiest_page(has_touch_screen: Bool) -> BrowserTab {
+  tab = visit(has_touch_screen: has_touch_screen)
+  var boards = Boards()
+  for number in 0..8 { boards.add(report_of(numbered_tooth(number), 7, [600; 7])) }
+  tab.store(:local, "boards", json.encode(boards))
+  tab.press_in(css(".carving"), "up")
+  for _ in 0..8 { add_record(tab) }
+
+  tab.set_storage_full(true)
+  tab.click("Slick")
+  tab.key_down("1")
+  expect test_tabs.becomes_true(70s, () => tab.has_text(css("body"), "She bogged down"))
+  expect tab.has_text(css("body"), "couldn't be saved") and tab.has_text(css("body"), "WebGPU")
+  tab
+}
+
+fn holds(outer: BoundingBox, inner: BoundingBox) -> Bool {
+  outer.x <= inner.x
+    and outer.y <= inner.y
+    and inner.x + inner.width <= outer.x + outer.width
+    and inner.y + inner.height <= outer.y + outer.height
+}
+
+// All that lies over the scene, apart from a dialog.
+const fixtures = "main > :not(canvas, dialog, .alert, :has(.toasts))"
+const notices = ".toast, #notices"
+
+// What has to be whole and apart inside each of them.
+const contents = [
+  ("header", "h1, .carving, button"),
+  ("aside", "dt, dd, p, button"),
+  (".trials", "select, button"),
+  (".throttle", "p"),
+]
+
+// Whether any of these boxes is over the rear wheel, as she waits at the trailhead. In a large
+// window, a long rack may lie on its bottom.
+fn hides_rear_wheel(boxes: [BoundingBox], start: Outing, width: Int, height: Int) -> Bool {
+  window = vec2(F32(width), F32(height))
+  shot = start.camera.shot(start.world.bike, window, 0)
+  hub = (start.world.bike.rear.hub - shot.camera().top_left) / shot.camera().size * window
+  clear = wheel.casing_radius / (if width >= 700 and height > 520 { 2 } else { 1 })
+  boxes.any(box => {
+    nearest = vec2(
+      hub.x.clamp(F32(box.x), F32(box.x + box.width)),
+      hub.y.clamp(F32(box.y), F32(box.y + box.height)),
+    )
+
+    (nearest - hub).length() * shot.pixel < clear
+  })
+}
+
+// What's wrong with the busiest page in a window of this shape.
+fn faults(tab: BrowserTab, start: Outing, width: Int, height: Int) -> List<Text> {
+  var found = List<Text>()
+  parts = tab.bounding_boxes(css("{fixtures}, {notices}"))
+  expect parts.size == 8
+  if hides_rear_wheel(parts, start, width, height) { found.push("the rear wheel is hidden") }
+
+  // The alert takes the bike's place.
+  with_alert = parts + [tab.bounding_box(css(".alert"))]
+  if not with_alert.all(it => is_inside(it, width, height)) { found.push("a part is cut off") }
+  if not are_apart(with_alert, 0.0) { found.push("two parts overlap") }
+
+  for (panel, selector) in contents {
+    outer = tab.bounding_box(css(panel))
+    inner = tab.bounding_boxes(css("{panel} :is({selector})"))
+    if not (inner.all(it => holds(outer, it)) and are_apart(inner, -0.1)) {
+      found.push("{panel} is crowded")
+    }
+  }
+
+  if tab.overflows_horizontally(css("button, h1, .hint, {notices}")) { found.push("words spill") }
+  if not are_apart(tab.bounding_boxes(css(".segmented span")), 6.0) { found.push("names touch") }
+  if not shows_record(tab, 1) { found.push("no record is whole") }
+  found.map(it => "{width} by {height}: {it}")
+}
+
+test "in any window that's promised, all is whole and nothing lies on anything else" {
+  set_time_limit(8m)
+  tab = busiest_page(has_touch_screen: each(false, true))
+
+  // A trial adds Skip.
+  begin_trial(tab)
+  start = Outing(tooth.blocks)
+  var found = List<Text>()
+  for (width, height) in shapes() {
+    tab.resize(width, height)
+    found.append(faults(tab, start, width, height))
+  }
+
+  expect found == []
+}
+
+test "in any window that's promised, no notice lies on an open board or report" {
+  set_time_limit(8m)
+  tab = busiest_page(has_touch_screen: each(false, true))
+  tab.press_in("Board", "enter")
+  var covered = List<Text>()
+  for name in ["Board", "Report"] {
+    if name == "Report" {
+      tab.press_in(css(".board tr:nth-child(2) .row-link"), "enter")
+    }
+
+    for (width, height) in shapes().chunks(5).map(it => it[0]) {
+      tab.resize(width, height)
+      parts = tab.bounding_boxes(css("dialog[aria-label={name}], {notices}"))
+      expect parts.size >= 2
+      if not (parts.all(it => is_inside(it, width, height)) and are_apart(parts, 0.0)) {
+        covered.push("{name} at {width} by {height}")
+      }
+    }
+  }
+
+  expect covered == []
 }
