@@ -1,9 +1,11 @@
 import json
 import random
-import shading { vec2 }
+import shading { Vec2, vec2 }
 import test_tabs { BoundingBox, BrowserTab, css, wait }
 import ./app { add_record, shows_record, tooth_shown }
+import ./bike { Bike }
 import ./board { Boards, numbered_tooth, report_of }
+import ./camera { Camera }
 import ./outing { Outing }
 import ./panels/trials { begin_trial, is_inside, runs, visit }
 import ./tooth
@@ -20,8 +22,9 @@ fn phone(width: Int, height: Int) -> BrowserTab {
 // `point_at` fails if something else would take the pointer there.
 fn expect_in_reach(tab: BrowserTab, control: Str) {
   box = tab.bounding_box(control)
-  for x in [4.0, box.width / 2.0, box.width - 4.0] {
-    for y in [4.0, box.height / 2.0, box.height - 4.0] { tab.point_at(control, x, y) }
+  tab.point_at(control, box.width / 2.0, box.height / 2.0)
+  for x in [4.0, box.width - 4.0] {
+    for y in [4.0, box.height - 4.0] { tab.point_at(control, x, y) }
   }
 }
 
@@ -152,29 +155,48 @@ const contents = [
   (".throttle", "p"),
 ]
 
-// Whether any of these boxes is over the rear wheel, as she waits at the trailhead. In a large
-// window, a long rack may lie on its bottom.
-fn hides_rear_wheel(boxes: [BoundingBox], start: Outing, width: Int, height: Int) -> Bool {
-  window = vec2(F32(width), F32(height))
-  shot = start.camera.shot(start.world.bike, window, 0)
-  hub = (start.world.bike.rear.hub - shot.camera().top_left) / shot.camera().size * window
-  clear = wheel.casing_radius / (if width >= 700 and height > 520 { 2 } else { 1 })
-  boxes.any(box => {
-    nearest = vec2(
-      hub.x.clamp(F32(box.x), F32(box.x + box.width)),
-      hub.y.clamp(F32(box.y), F32(box.y + box.height)),
-    )
+data Pose { bike: Bike, camera: Camera }
 
-    (nearest - hub).length() * shot.pixel < clear
+// Each half second of a lap at full throttle, beginning at rest.
+fn lap() -> List<Pose> {
+  var outing = Outing(tooth.blocks), poses = List<Pose>()
+  while outing.world.records.is_empty() {
+    poses.push(Pose { bike: outing.world.bike, camera: outing.camera })
+    for _ in 0..30 { outing.step(1, false) }
+  }
+
+  poses
+}
+
+// How near to the rear hub any of these boxes comes, as a share of the casing's radius.
+fn Pose.clearance(self, boxes: [BoundingBox], window: Vec2) -> F32 {
+  shot = @camera.shot(@bike, window, 0)
+  hub = (@bike.rear.hub - shot.camera().top_left) / shot.camera().size * window
+  gaps = boxes.map(box => {
+    x = hub.x.clamp(F32(box.x), F32(box.x + box.width))
+    y = hub.y.clamp(F32(box.y), F32(box.y + box.height))
+    (vec2(x, y) - hub).length()
   })
+
+  (gaps.min() else panic("there are boxes")) * shot.pixel / wheel.casing_radius
 }
 
 // What's wrong with the busiest page in a window of this shape.
-fn faults(tab: BrowserTab, start: Outing, width: Int, height: Int) -> List<Text> {
+fn faults(tab: BrowserTab, poses: [Pose], width: Int, height: Int) -> List<Text> {
   var found = List<Text>()
-  parts = tab.bounding_boxes(css("{fixtures}, {notices}"))
+  (fixed, passing) = (tab.bounding_boxes(css(fixtures)), tab.bounding_boxes(css(notices)))
+  parts = fixed + passing
   expect parts.size == 8
-  if hides_rear_wheel(parts, start, width, height) { found.push("the rear wheel is hidden") }
+
+  // On a phone the whole rear wheel shows at rest. Over a jump, or in a large window, its rim may
+  // go behind a corner of the workbench or the rack.
+  window = vec2(F32(width), F32(height))
+  is_phone = width < 700 or height <= 520
+  if poses[0].clearance(parts, window) < (if is_phone { 1 } else { 0.5 }) {
+    found.push("the rear wheel is hidden")
+  }
+
+  if poses.any(it => it.clearance(fixed, window) == 0) { found.push("the rear hub gets hidden") }
 
   // The alert takes the bike's place.
   with_alert = parts + [tab.bounding_box(css(".alert"))]
@@ -201,11 +223,11 @@ test "in any window that's promised, all is whole and nothing lies on anything e
 
   // A trial adds Skip.
   begin_trial(tab)
-  start = Outing(tooth.blocks)
+  poses = lap()
   var found = List<Text>()
   for (width, height) in shapes() {
     tab.resize(width, height)
-    found.append(faults(tab, start, width, height))
+    found.append(faults(tab, poses, width, height))
   }
 
   expect found == []

@@ -127,6 +127,7 @@ test "a skip that hasn't finished gives no result once its trial is called off o
 pub const windows: [(Int, Int); _] = [
   (320, 568), (360, 640), (375, 553), (390, 664), (390, 800), (430, 780), (568, 320), (667, 375),
   (844, 340), (530, 700), (640, 600), (768, 1024), (900, 560), (1280, 720), (1440, 380),
+  (320, 454), (360, 520), (740, 280),
 ]
 
 pub fn is_inside(box: BoundingBox, width: Int, height: Int) -> Bool {
