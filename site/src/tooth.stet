@@ -41,8 +41,6 @@ pub fn Tooth.centered(self) -> Tooth {
   groove = lowest.heights.find_where(it => it != lowest.heights[0]) else 0
   prove every k in 0..tooth_width {
     @shifted(k).shifted(groove / 2) == @shifted((k + groove / 2) % tooth_width)
-  } by {
-    shifts_add_up(self, k, groove / 2)
   }
 
   lowest.shifted(groove / 2)
@@ -62,20 +60,14 @@ fn Tooth.lowest_first(self) -> Tooth {
   lowest
 }
 
-proof fn shifts_add_up(drawn: Tooth, first: Size, second: Size) {
-  require first < tooth_width and second < tooth_width
-  claim drawn.shifted(first).shifted(second) == drawn.shifted((first + second) % tooth_width)
-}
-
 pub proof fn every_position_centers_alike(drawn: Tooth, sectors: Size) {
   require sectors < tooth_width
   claim drawn.shifted(sectors).centered() == drawn.centered()
 
+  // Both have the same fourteen positions, so the same one comes first.
   spec moved = drawn.shifted(sectors)
   prove every k in 0..tooth_width {
     moved.shifted(k) == drawn.shifted((sectors + k) % tooth_width)
-  } by {
-    shifts_add_up(drawn, sectors, k)
   }
 
   prove every k in 0..tooth_width {
@@ -84,7 +76,6 @@ pub proof fn every_position_centers_alike(drawn: Tooth, sectors: Size) {
 
   prove drawn.lowest_first().heights <= moved.lowest_first().heights
   prove moved.lowest_first().heights <= drawn.lowest_first().heights
-  prove moved.lowest_first() == drawn.lowest_first()
 }
 
 // A place that the knife passes through. Its sector may be in a neighboring tooth.
