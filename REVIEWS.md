@@ -1,5 +1,7 @@
 # Reviews
 
+Each says what was found at its commit. Bugs 1 to 3 have since been fixed, and so have the second finger, the trial that ranked where a tooth was drawn, and the notice that covered the patterns.
+
 ## 2027-01-09, at 5466120, after dabs were added
 
 ### What was tried
