@@ -134,7 +134,7 @@ dialog.results {
 .toasts { --toasts-inset: var(--strip); margin-block: var(--notice-room); }
 .toast { display: var(--toast-display, flex); gap: 0; margin: 0; padding: 4px 2px 4px 8px; }
 .toast:has(~ .toast) { display: none; }
-.alert { position: fixed; inset: 55% var(--strip-right) auto var(--strip-left); padding: 8px; }
+.alert { position: fixed; inset: 55% var(--strip-right) auto var(--strip-left); padding: 8px; pointer-events: none; }
 
 /* A press goes through the rack to the throttle, unless the rack needs it for scrolling. */
 @media (max-width: 1230px), (max-height: 520px) {
