@@ -4,6 +4,7 @@ import test_tabs { BrowserTab, TestColor, css, open_blank_tab, wait }
 import ./fender
 import ./grain { Soil }
 import ./grains { Grains }
+import ./helpers { add_record, bog_down_on_slick, throttle, tooth_shown }
 import ./outing { Outing }
 import ./tooth
 import ./trail
@@ -280,25 +281,20 @@ test "the pointer and the number keys work the throttle" {
   expect page.tab.is_visible("Throttle 0%")
 }
 
-fn throttle_shown(tab: BrowserTab) -> Text {
-  wait(100ms)
-  tab.texts(css(".setting strong"))[0]
-}
-
 test "letting go of one key, or of one finger, leaves the throttle to the other" {
   tab = Viewing(has_gpu: false).tab
   tab.key_down("3")
   tab.key_down("9")
-  expect throttle_shown(tab) == "Throttle 100%"
+  expect throttle(tab) == "Throttle 100%"
   tab.key_up("9")
-  expect throttle_shown(tab) == "Throttle 33%"
+  expect throttle(tab) == "Throttle 33%"
   tab.key_up("3")
 
   tab.finger_down(css("canvas"), 450.0, 380.0)
   tab.finger_down(css("canvas"), 90.0, 380.0, finger: 2)
-  expect throttle_shown(tab) == "Throttle 10%"
+  expect throttle(tab) == "Throttle 10%"
   tab.finger_up(2)
-  expect throttle_shown(tab) == "Throttle 50%"
+  expect throttle(tab) == "Throttle 50%"
 }
 
 // Some ways to hold the throttle. A finger is `x` pixels across a window that's 900 wide.
@@ -330,7 +326,7 @@ test "with keys and fingers going up and down in any order, the newest that's do
 
     // A key that repeats hasn't been pressed anew.
     if down.first_where(it => it.finger == 0) is some(held) { tab.key_repeat(held.key) }
-    expect throttle_shown(tab) == "Throttle {down.last()?.shown else "0%"}"
+    expect throttle(tab) == "Throttle {down.last()?.shown else "0%"}"
   }
 }
 
@@ -379,13 +375,6 @@ test "whatever a second finger does during a stroke, the tooth is what the first
     if moves < 2 { tab.finger_up(2) }
     expect tooth_shown(tab) == [7, 7, 7, 7, 0, 0, 0, 0, 0, 0, 0, 0, 0, 0]
   }
-}
-
-// The outline has a corner on the casing at each end, and two corners for each sector.
-pub fn tooth_shown(tab: BrowserTab) -> List<Int> {
-  points = tab.attribute(css(".tooth"), "points") else panic("the tooth has an outline")
-  depths = points.split(' ').list().filter_map(corner => corner.cut(',').1?.to_int())
-  List.filled_by(tooth.tooth_width, k => 9 - depths[1 + 2 * k])
 }
 
 test "the arrow keys carve the tooth too" {
@@ -496,18 +485,6 @@ test "each run leaves its fender on the rack, newest first" {
   expect page.tab.count(css(".rack li")) == 2
 }
 
-// The first four runs are hers, and any more are mine.
-pub fn add_record(tab: BrowserTab) {
-  if tab.count(css(".rack li")) >= 4 {
-    tab.key_down("9")
-    wait(2s)
-    tab.key_up("9")
-  }
-
-  tab.click("Restart")
-  wait(100ms)
-}
-
 fn tab_with_full_rack() -> BrowserTab {
   tab = Viewing(has_gpu: false).tab
   for _ in 0..8 { add_record(tab) }
@@ -587,9 +564,7 @@ test "choosing the next tooth and then Restart leaves the old tooth with its fen
 test "she's told why when a slick bogs down" {
   set_time_limit(8m)
   tab = Viewing(has_gpu: false).tab
-  tab.click("Slick")
-  tab.key_down("5")
-  expect test_tabs.becomes_true(70s, () => tab.has_text(css("body"), "She bogged down"))
+  bog_down_on_slick(tab, key: "5")
   expect tab.has_text(css(".rack strong"), "Bogged at")
 
   // The record outlasts a reload, but it isn't news any more.

@@ -1,41 +1,23 @@
 import test_tabs { BrowserTab, css, wait }
-import ./panels/trials { runs, visit }
+import ./helpers { lift, phone, runs, tap, touch }
 
 with test_tabs
-
-fn phone() -> BrowserTab {
-  tab = visit(has_touch_screen: true)
-  tab.resize(390, 760)
-  tab
-}
 
 // A third of the way across.
 fn hold_throttle(tab: BrowserTab) { tab.finger_down(css("canvas"), 130.0, 450.0) }
 
-fn touch(tab: BrowserTab, button: Str) { tab.finger_down(button, 14.0, 14.0, finger: 2) }
-
-fn lift(tab: BrowserTab, finger: Int) {
-  tab.finger_up(finger)
-  wait(50ms)
-}
-
-fn tap(tab: BrowserTab, button: Str) {
-  touch(tab, button)
-  lift(tab, 2)
-}
-
 test "a second finger works the buttons while the first holds the throttle" {
-  tab = phone()
+  tab = phone(390, 760)
   hold_throttle(tab)
-  for button in ["Scoop", "Close-up", "Restart"] { tap(tab, button) }
+  for button in ["Scoop", "Close-up", "Restart"] { tap(tab, button, finger: 2) }
   wait(1s)
   expect tab.attribute("Scoop", "aria-pressed") == "true"
   expect tab.attribute("Close-up", "aria-pressed") == "true"
-  expect runs(tab) == ["Run 1"] and tab.is_visible("Throttle 33%")
+  expect runs(tab) == [1] and tab.is_visible("Throttle 33%")
 
-  tap(tab, "Board")
+  tap(tab, "Board", finger: 2)
   expect tab.count(css("dialog")) == 1 and tab.has_text(css(".setting"), "Throttle 33%")
-  lift(tab, 1)
+  lift(tab, finger: 1)
   tab.tap("Close")
   wait(50ms)
   expect tab.is_visible("Throttle 0%")
@@ -49,25 +31,26 @@ test "a second finger works the buttons while the first holds the throttle" {
 type Thumb = stays | slides | lands_meanwhile | lifts_meanwhile
 
 fn Thumb.tap(self, tab: BrowserTab, button: Str) {
-  touch(tab, button)
+  touch(tab, button, finger: 2)
   match self {
     :stays => {}
     :slides => {
       for x in [60.0, 130.0] { tab.finger_move(css("canvas"), x, 450.0) }
-      tab.finger_move(button, 18.0, 10.0, finger: 2)
+      box = tab.bounding_box(button)
+      tab.finger_move(button, box.width / 2.0 + 4.0, box.height / 2.0 - 4.0, finger: 2)
     }
     :lands_meanwhile => hold_throttle(tab)
     :lifts_meanwhile => tab.finger_up()
   }
 
   wait(50ms)
-  lift(tab, 2)
+  lift(tab, finger: 2)
 }
 
 // All that a button can change, apart from how the ride goes.
 fn effects(tab: BrowserTab) -> List<Text> {
   tab.texts(css("[aria-pressed=true], button:focus, .progress p, dialog h2, .remarks .dabs"))
-    + runs(tab)
+    + runs(tab).map(it => "Run {it}")
 }
 
 const every_button: [Str; _] = [
@@ -94,7 +77,7 @@ const every_button: [Str; _] = [
 
 // What the page shows after each tap. With no thumb, the finger is alone.
 fn walk(thumb: Thumb?) -> List<List<Text>> {
-  tab = phone()
+  tab = phone(390, 760)
   for key in tab.stored_keys(:local) { tab.store(:local, key, none) }
   tab.press_in(css(".carving"), "up")
   if thumb is some(:stays | :slides) { hold_throttle(tab) }
@@ -122,33 +105,33 @@ test "each button does just what it does for one finger, whatever the thumb is d
 }
 
 test "a second finger that slides off a button, or is interrupted, presses nothing" {
-  tab = phone()
+  tab = phone(390, 760)
   hold_throttle(tab)
-  touch(tab, "Restart")
+  touch(tab, "Restart", finger: 2)
   tab.finger_move(css("canvas"), 300.0, 450.0, finger: 2)
-  lift(tab, 2)
+  lift(tab, finger: 2)
   expect tab.is_visible("Throttle 33%")
 
-  touch(tab, "Restart")
+  touch(tab, "Restart", finger: 2)
   tab.cancel_touch()
   wait(50ms)
   expect runs(tab).is_empty() and tab.is_visible("Throttle 0%")
 }
 
 test "a finger doesn't press a button that the board has covered since it came down" {
-  tab = phone()
-  tab.finger_down("Restart", 14.0, 14.0)
-  tap(tab, "Board")
-  lift(tab, 1)
+  tab = phone(390, 760)
+  touch(tab, "Restart", finger: 1)
+  tap(tab, "Board", finger: 2)
+  lift(tab, finger: 1)
   expect tab.count(css("dialog")) == 1 and runs(tab).is_empty()
 }
 
 test "a second finger that's held on Dab gives only one dab" {
-  tab = phone()
+  tab = phone(390, 760)
   hold_throttle(tab)
-  touch(tab, "Dab")
+  touch(tab, "Dab", finger: 2)
   wait(3s)
-  lift(tab, 2)
-  tap(tab, "Restart")
+  lift(tab, finger: 2)
+  tap(tab, "Restart", finger: 2)
   expect tab.texts(css(".remarks .dabs")) == ["1 dab"]
 }

@@ -1,5 +1,5 @@
 import test_tabs { BrowserTab, css, wait }
-import ./panels/trials { visit }
+import ./helpers { is_riding_alone, throttle, visit }
 
 with test_tabs
 
@@ -11,13 +11,6 @@ fn open_list(tab: BrowserTab, name: Str) {
   tab.click(name)
   expect tab.count(css("select:open")) == 1
 }
-
-fn throttle(tab: BrowserTab) -> Text {
-  wait(50ms)
-  tab.texts(css(".setting strong"))[0]
-}
-
-fn is_riding_alone(tab: BrowserTab) -> Bool { tab.has_text(css(".hint"), "to take over") }
 
 test "a key that's let go under the open list doesn't make her laps mine" {
   set_time_limit(8m)

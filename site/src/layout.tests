@@ -1,23 +1,19 @@
-import json
 import random
 import shading { Vec2, vec2 }
 import test_tabs { BoundingBox, BrowserTab, css, wait }
-import ./app { add_record, shows_record, tooth_shown }
+import ./app { shows_record }
 import ./bike { Bike }
 import ./board { Boards, numbered_tooth, report_of }
 import ./camera { Camera }
+import ./helpers {
+  add_record, begin_trial, bog_down_on_slick, phone, runs, store_boards, tap, tooth_shown, visit,
+}
 import ./outing { Outing }
-import ./panels/trials { begin_trial, is_inside, runs, visit }
+import ./panels/trials { is_inside }
 import ./tooth
 import ./wheel
 
 with test_tabs
-
-fn phone(width: Int, height: Int) -> BrowserTab {
-  tab = visit(has_touch_screen: true)
-  tab.resize(width, height)
-  tab
-}
 
 // `point_at` fails if something else would take the pointer there.
 fn expect_in_reach(tab: BrowserTab, control: Str) {
@@ -26,13 +22,6 @@ fn expect_in_reach(tab: BrowserTab, control: Str) {
   for x in [4.0, box.width - 4.0] {
     for y in [4.0, box.height - 4.0] { tab.point_at(control, x, y) }
   }
-}
-
-fn tap(tab: BrowserTab, button: Str) {
-  box = tab.bounding_box(button)
-  tab.finger_down(button, box.width / 2.0, box.height / 2.0)
-  tab.finger_up()
-  wait(50ms)
 }
 
 fn grown(box: BoundingBox, by: F64) -> BoundingBox {
@@ -54,7 +43,7 @@ test "on a short phone on its side, every control can be touched, and the names 
     each((568, 320), (740, 280), (780, 304), (802, 293), (667, 331), (844, 340), (800, 380))
 
   tab = phone(width, height)
-  for button in ["Restart", "Restart", "Close-up"] { tap(tab, button) }
+  for button in ["Restart", "Restart", "Close-up"] { tap(tab, button, finger: 1) }
   expect runs(tab).size == 2 and tab.attribute("Close-up", "aria-pressed") == "true"
 
   tab.press_in(css(".carving"), "up")
@@ -79,7 +68,7 @@ test "on a short upright phone, the workbench and Board can be touched, and each
   set_time_limit(8m)
   (width, height) = each((360, 520), (320, 454), (320, 568))
   tab = phone(width, height)
-  for button in ["Restart", "Restart", "Scoop"] { tap(tab, button) }
+  for button in ["Restart", "Restart", "Scoop"] { tap(tab, button, finger: 1) }
   expect runs(tab).size == 2 and tab.attribute("Scoop", "aria-pressed") == "true"
 
   // The drawing has five grains to the left of the tooth, and nine above the casing.
@@ -124,14 +113,12 @@ fn busiest_page(has_touch_screen: Bool) -> BrowserTab {
   tab = visit(has_touch_screen: has_touch_screen)
   var boards = Boards()
   for number in 0..8 { boards.add(report_of(numbered_tooth(number), 7, [600; 7])) }
-  tab.store(:local, "boards", json.encode(boards))
+  store_boards(tab, boards)
   tab.press_in(css(".carving"), "up")
   for _ in 0..8 { add_record(tab) }
 
   tab.set_storage_full(true)
-  tab.click("Slick")
-  tab.key_down("1")
-  expect test_tabs.becomes_true(70s, () => tab.has_text(css("body"), "She bogged down"))
+  bog_down_on_slick(tab, key: "1")
   expect tab.has_text(css("body"), "couldn't be saved") and tab.has_text(css("body"), "WebGPU")
   tab
 }

@@ -1,16 +1,14 @@
 import shading { vec2 }
 import test_tabs { BoundingBox, BrowserTab, css, wait }
+import ../helpers {
+  begin_trial, bog_down_on_slick, is_riding_alone, phone, restart, ride_alone_with_every_remark,
+  visit,
+}
 import ../outing { Outing }
 import ../tooth
-import ./trials { begin_trial, covers_bike, is_inside, visit, windows }
+import ./trials { covers_bike, is_inside, windows }
 
 with test_tabs
-
-// Each 50 ms is one frame, and three of the world's steps.
-fn restart(tab: BrowserTab) {
-  tab.click("Restart")
-  wait(50ms)
-}
 
 // What the first record on the rack owns up to.
 fn remarks(tab: BrowserTab) -> List<Text> { tab.texts(css(".rack li:first-child .remarks span")) }
@@ -130,22 +128,10 @@ test "holding the key or the button gives only one dab" {
   expect remarks(tab) == ["1 dab"]
 }
 
-fn ride_alone_with_every_remark(tab: BrowserTab) {
-  wait(1s)
-  tab.press("d")
-  wait(1s)
-  tab.click("Scoop")
-  wait(2s)
-  restart(tab)
-}
-
 test "a dab doesn't take over while she rides alone" {
   tab = visit()
   wait(50ms)
-  always(
-    () => tab.is_visible("Press and hold to take over. Further right is faster."),
-    () => ride_alone_with_every_remark(tab),
-  )
+  always(() => is_riding_alone(tab), () => ride_alone_with_every_remark(tab))
 
   expect remarks(tab) == ["Rode alone", "Mixed teeth", "1 dab"]
 }
@@ -161,7 +147,7 @@ test "a dab neither makes a run mine nor puts off her taking the throttle back" 
   }
 
   wait(50ms)
-  expect tab.is_visible("Press and hold to take over. Further right is faster.")
+  expect is_riding_alone(tab)
   restart(tab)
   expect remarks(tab) == ["Rode alone", "3 dabs"]
 }
@@ -208,8 +194,7 @@ const phones: [(Int, Int); _] = [(390, 760), (800, 380)]
 test "on a phone, a second finger dabs while the first holds the throttle" {
   set_time_limit(8m)
   (width, height) = each(phones)
-  tab = visit(has_touch_screen: true)
-  tab.resize(width, height)
+  tab = phone(width, height)
   tab.finger_down(css("canvas"), F64(width) / 3.0, F64(height) * 0.6)
   wait(3s)
   expect tab.texts(css(".dab")) == ["Dab D"] and speed(tab) == 22
@@ -250,9 +235,7 @@ test "in a window of any shape, Dab is a thumb wide, uncovered, and clear of the
 
   // Mine makes the workbench taller, and bogging down brings up a toast.
   tab.press_in(css(".carving"), "up")
-  tab.click("Slick")
-  tab.key_down("1")
-  expect test_tabs.becomes_true(70s, () => tab.has_text(css("body"), "She bogged down"))
+  bog_down_on_slick(tab, key: "1")
 
   shapes = windows[..] + phones
   var boxes = List<BoundingBox>()

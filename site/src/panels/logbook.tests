@@ -1,37 +1,8 @@
 import random
 import test_tabs { BrowserTab, css, open_blank_tab, wait }
+import ../helpers { hold_nine, reload, restart, runs, runs_saying, visit }
 
 with test_tabs
-
-// Each 50 ms is one frame, and three of the world's steps.
-fn visit() -> BrowserTab {
-  tab = open_blank_tab()
-  tab.set_frame_rate(20)
-  tab.visit("/")
-  wait(10ms)
-  tab
-}
-
-fn hold_nine(tab: BrowserTab, time: Duration) {
-  tab.key_down("9")
-  wait(time)
-  tab.key_up("9")
-}
-
-// The run ends on the next frame, which is the first of the new run.
-fn restart(tab: BrowserTab) {
-  tab.click("Restart")
-  wait(50ms)
-}
-
-// The numbers of the records that have these words, in the rack's order.
-fn runs_saying(tab: BrowserTab, words: Str) -> List<Int> {
-  tab.texts(css(".rack li")).filter(card => card.contains(words)).map(card => {
-    card.cut_text("Run ").1?.cut(',').0.to_int() else panic("a record has its run's number")
-  })
-}
-
-fn runs(tab: BrowserTab) -> List<Int> { runs_saying(tab, "Run ") }
 
 test "my lap is still first on the rack after she has ridden alone for five minutes" {
   set_time_limit(8m)
@@ -87,11 +58,6 @@ fn rack_shown(tab: BrowserTab) -> List<Text> {
   }
 
   shown
-}
-
-fn reload(tab: BrowserTab) {
-  tab.reload()
-  wait(60ms)
 }
 
 test "after a reload the rack is the same, and a new run begins with all of the grains" {

@@ -1,18 +1,13 @@
-import json
 import test_tabs { BrowserTab, css, open_blank_tab, wait }
-import ../bench { Bench }
 import ../board { numbered_tooth, report_of }
-import ../tooth { Tooth, blocks }
-import ./trials {
-  begin_trial, choose_throttle, is_inside, progress, runs, skip, tally, visit, windows,
+import ../helpers {
+  begin_trial, carve, choose_throttle, column, is_riding_alone, open_row, progress, reload, restart,
+  runs, skip, store_boards, tally, visit,
 }
+import ../tooth { Tooth, blocks }
+import ./trials { is_inside, windows }
 
 with test_tabs
-
-// One of the report's columns, counting from 1.
-fn column(tab: BrowserTab, number: Int) -> List<Text> {
-  tab.texts(css(".stretches tbody td:nth-child({number})"))
-}
 
 fn summary(tab: BrowserTab) -> List<Text> {
   tab.texts(css("[aria-label=Report] :is(h2, strong, .place, figcaption)"))
@@ -42,7 +37,7 @@ test "Block's first trial leads the board, and isn't a run" {
 
   tab.click("Close")
   wait(1s)
-  expect tab.count(css("dialog")) == 0 and runs(tab) == ["Run 1"]
+  expect tab.count(css("dialog")) == 0 and runs(tab) == [1]
   expect progress(tab) == "Run 2: 1.0 s" and tally(tab)[4] == "108,348"
 }
 
@@ -117,11 +112,6 @@ fn board(tab: BrowserTab) -> List<Text> {
   shown = rows(tab)
   tab.click("Close")
   shown
-}
-
-fn open_row(tab: BrowserTab, place: Int) {
-  if tab.count(css("dialog")) == 0 { tab.click("Board") }
-  tab.click(css(".board tr:nth-child({place} of :has(.row-link)) .row-link"))
 }
 
 test "the five patterns are ranked at throttle 7, in whatever order they're tried" {
@@ -210,7 +200,7 @@ test "a ninth tooth misses a full board, unless it beats the last row" {
   for sector in 4..9 {
     var carved = copy blocks
     carved.heights[sector] = 7
-    tab.store(:local, "bench", json.encode(Bench { fitted: carved, own: carved }))
+    carve(tab, carved)
     try_all(tab, ["Mine"])
   }
 
@@ -225,11 +215,6 @@ test "a ninth tooth misses a full board, unless it beats the last row" {
   after = board(tab)
   expect after.size == 8 and after.count(it => it.contains("Block Lap in 33.8 s")) == 1
   expect not after.any(it => it.contains("Spike"))
-}
-
-fn reload(tab: BrowserTab) {
-  tab.reload()
-  wait(60ms)
 }
 
 test "trials that are called off leave nothing but the runs that they ended" {
@@ -248,7 +233,7 @@ test "trials that are called off leave nothing but the runs that they ended" {
   reload(tab)
 
   expect board(tab).is_empty() and tab.stored(:local, "boards") is none
-  expect runs(tab) == ["Run 3", "Run 2", "Run 1"] and progress(tab).starts_with("Run 4: ")
+  expect runs(tab) == [3, 2, 1] and progress(tab).starts_with("Run 4: ")
 }
 
 fn fitted(tab: BrowserTab) -> Text? { tab.attribute(css(".carving .tooth"), "points") }
@@ -292,8 +277,7 @@ test "a carved tooth's report outlasts a reload, and Fit brings it back and leav
   tab.click("Fit")
   expect fitted(tab) == first and tab.count(css("dialog")) == 0
   wait(1s)
-  tab.click("Restart")
-  wait(50ms)
+  restart(tab)
   expect tab.attribute(css(".rack li:first-child polygon"), "points") == picture
   tab.click("Mine")
   expect fitted(tab) == second
@@ -301,10 +285,6 @@ test "a carved tooth's report outlasts a reload, and Fit brings it back and leav
 
 // Block, one sector to the left.
 const shifted_block = Tooth { heights: [0, 0, 0, 5, 6, 6, 6, 6, 5, 0, 0, 0, 0, 0] }
-
-fn carve(tab: BrowserTab, carved: Tooth) {
-  tab.store(:local, "bench", json.encode(Bench { fitted: carved, own: carved }))
-}
 
 fn stretches(tab: BrowserTab) -> List<List<Text>> { [1, 2, 3, 4].map(it => column(tab, it)).list() }
 
@@ -441,17 +421,12 @@ test "with no room to save, the boards work until the reload" {
   expect board(tab) == ["1 Block Lap in 24.6 s"]
 }
 
-fn visit_with(boards: Boards, has_touch_screen: Bool = false) -> BrowserTab {
-  tab = visit(has_touch_screen: has_touch_screen)
-  tab.store(:local, "boards", json.encode(boards))
-  tab
-}
-
 test "time that's gained is told from time that's lost, and none counts where the leader bogged" {
   var boards = Boards()
   boards.add(report_of(numbered_tooth(0), 7, [60, 400, 120, 600], bogged_at: 0.45))
   boards.add(report_of(numbered_tooth(1), 7, [150, 100, 120, 90], bogged_at: 0.44))
-  tab = visit_with(boards)
+  tab = visit()
+  store_boards(tab, boards)
   open_row(tab, 2)
   expect column(tab, 5) == ["1.5 s lost", "5.0 s gained", "0.0 s", "", "", "", ""]
 }
@@ -471,7 +446,8 @@ fn fullest_boards() -> Boards {
 
 test "the fullest boards take a tenth of the browser's five million characters" {
   set_time_limit(8m)
-  tab = visit_with(fullest_boards())
+  tab = visit()
+  store_boards(tab, fullest_boards())
   try_all(tab, ["Block"])
   reload(tab)
   expect board(tab).size == 8 and board(tab)[0] == "1 Block Lap in 24.6 s"
@@ -544,7 +520,7 @@ test "a key or pointer that's held as the report opens doesn't close it, or stay
 
   tab.click("Close")
   wait(7s)
-  expect tab.is_visible("Press and hold to take over. Further right is faster.")
+  expect is_riding_alone(tab)
 }
 
 // The open dialog fits the window, and can be scrolled down to its last row and back to its top.
@@ -571,7 +547,8 @@ test "a full board and the widest report can be read in a window of any shape" {
     boards.add(Report { ..report, spots: List.filled_by(768, k => k * 1408) })
   }
 
-  tab = visit_with(boards, has_touch_screen: each(false, true))
+  tab = visit(has_touch_screen: each(false, true))
+  store_boards(tab, boards)
   tab.click("Board")
   for (width, height) in windows {
     tab.resize(width, height)

@@ -1,39 +1,11 @@
 import shading { Vec2, direction, vec2 }
 import test_tabs { BoundingBox, BrowserTab, css, open_blank_tab, wait }
 import ../fender
+import ../helpers { begin_trial, choose_throttle, progress, restart, runs, tally, visit }
 import ../outing { Outing }
 import ../tooth
 
 with test_tabs
-
-// Each 50 ms is one frame, and three of the world's steps.
-pub fn visit(has_touch_screen: Bool = false) -> BrowserTab {
-  tab = open_blank_tab()
-  if has_touch_screen { tab.add_touch_screen() }
-  tab.set_frame_rate(20)
-  tab.visit("/")
-  wait(10ms)
-  tab
-}
-
-pub fn choose_throttle(tab: BrowserTab, level: Int) {
-  tab.type("Throttle for the next trial", "Throttle {level}")
-}
-
-// The trial begins on the next frame.
-pub fn begin_trial(tab: BrowserTab) {
-  tab.click("Trial")
-  wait(50ms)
-}
-
-pub fn progress(tab: BrowserTab) -> Text { tab.texts(css(".progress p"))[0] }
-
-pub fn tally(tab: BrowserTab) -> List<Text> { tab.texts(css(".tally dd")) }
-
-// The numbers of the runs on the rack, in its order.
-pub fn runs(tab: BrowserTab) -> List<Text> {
-  tab.texts(css(".rack small")).map(it => Text(it.cut(',').0))
-}
 
 test "Trial ends the run, and rides the chosen throttle whatever is pressed or chosen meanwhile" {
   tab = visit()
@@ -70,7 +42,7 @@ test "pressing Trial again begins it afresh, with the throttle that's chosen now
   begin_trial(tab)
   wait(950ms)
   expect progress(tab) == "Trial: 1.0 s" and tab.is_visible("Throttle 22%")
-  expect runs(tab) == ["Run 1"]
+  expect runs(tab) == [1]
 }
 
 type Interruption = restart | pattern | cut | there_and_back | other_tab
@@ -96,7 +68,7 @@ test "Restart or any change of tooth calls a trial off, and a run begins at the 
   tab.key_down("3")
   wait(950ms)
   expect progress(tab) == "Run 2: 1.0 s" and tab.is_visible("Throttle 33%")
-  expect runs(tab) == ["Run 1"] and tally(tab)[4] == "108,348"
+  expect runs(tab) == [1] and tally(tab)[4] == "108,348"
 }
 
 test "choosing the tooth that's already fitted doesn't call a trial off" {
@@ -106,11 +78,6 @@ test "choosing the tooth that's already fitted doesn't call a trial off" {
   tab.click("Scoop")
   wait(950ms)
   expect progress(tab) == "Trial: 1.0 s"
-}
-
-pub fn skip(tab: BrowserTab) {
-  tab.click("Skip")
-  wait(50ms)
 }
 
 test "a skip that hasn't finished gives no result once its trial is called off or begun afresh" {
@@ -163,11 +130,7 @@ test "in a window of any shape, the controls are in reach, and clear of the bike
   set_time_limit(8m)
   tab = visit(has_touch_screen: each(false, true))
   tab.press_in(css(".carving"), "up")
-  for _ in 0..4 {
-    tab.click("Restart")
-    wait(50ms)
-  }
-
+  for _ in 0..4 { restart(tab) }
   begin_trial(tab)
   var boxes = List<BoundingBox>()
   for (width, height) in windows {
