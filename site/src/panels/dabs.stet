@@ -22,5 +22,6 @@ pub view DabButton(is_ready: Bool, on.dab) {
 }
 
 expect is_dab_key(KeyEvent { key: "D", shift: true })
+expect not is_dab_key(KeyEvent { key: "в", code: "KeyD" })
 expect not is_dab_key(KeyEvent { key: "d", ctrl: true })
 expect not is_dab_key(KeyEvent { key: "d", meta: true })

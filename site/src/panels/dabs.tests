@@ -2,7 +2,7 @@ import shading { vec2 }
 import test_tabs { BoundingBox, BrowserTab, css, wait }
 import ../helpers {
   begin_trial, bog_down_on_slick, is_riding_alone, phone, restart, ride_alone_with_every_remark,
-  visit,
+  runs, runs_saying, visit,
 }
 import ../outing { Outing }
 import ../tooth
@@ -187,6 +187,52 @@ test "she can't dab in a trial, and a press then isn't saved for the next run" {
   expect is_ready(tab)
   restart(tab)
   expect verdicts(tab).size == 2 and not tab.has_text(css(".rack"), "dab")
+}
+
+test "a trial's time doesn't count toward her rest" {
+  tab = visit()
+  tab.press("d")
+  wait(200ms)
+  tab.click("Trial")
+  wait(5s)
+  tab.click("Restart")
+  wait(1s)
+  expect not is_ready(tab)
+  wait(1s)
+  expect is_ready(tab) and runs(tab) == [1] and runs_saying(tab, "1 dab") == [1]
+}
+
+test "while the board is open, D doesn't dab and a digit doesn't take the throttle" {
+  tab = visit()
+  tab.click("Board")
+  tab.press("d")
+  tab.key_down("9")
+  wait(50ms)
+  always(() => is_ready(tab) and is_riding_alone(tab), () => wait(3s))
+  tab.key_up("9")
+  tab.click("Close")
+  restart(tab)
+  expect remarks(tab) == ["Rode alone"]
+}
+
+test "Space dabs as it's let go, and D's key doesn't dab where it gives another letter" {
+  tab = visit()
+  tab.click("Dab")
+  wait(600ms)
+  expect not is_ready(tab)
+  tab.key_down("space")
+  wait(1500ms)
+  tab.key_up("space")
+  wait(1s)
+  restart(tab)
+  expect remarks(tab) == ["Rode alone", "2 dabs"]
+
+  wait(2s)
+  expect is_ready(tab)
+  tab.press("в")
+  wait(1s)
+  restart(tab)
+  expect runs(tab) == [2, 1] and remarks(tab) == ["Rode alone"]
 }
 
 const phones: [(Int, Int); _] = [(390, 760), (800, 380)]

@@ -164,6 +164,47 @@ test "a bog is marked, and is compared with the present leader only where both g
   expect column(tab, 5) == ["0.1 s lost", "2.2 s lost", "0.8 s lost", "0.8 s lost", "", "", ""]
 }
 
+test "a scoop that's carved back to front bogs in the second clay, and loses time to Scoop" {
+  set_time_limit(8m)
+  tab = visit()
+  try_all(tab, ["Scoop"])
+  carve(tab, Tooth { heights: [0, 0, 0, 7, 7, 6, 5, 4, 3, 2, 1, 0, 0, 0] })
+  try_out(tab, "Mine")
+  expect summary(tab)[1..]
+    == ["Bogged at 66%, after 34.4 s", "Number 2 on the board", "458 grains on the fender"]
+  expect column(tab, 1) == ["Loam", "Clay", "Gravel", "Loam", "Clay Bogged", "Gravel", "Loam"]
+  expect tab.texts(css(".stretches th"))[4] == "Against Scoop"
+  expect column(tab, 5) == ["0.2 s lost", "5.3 s lost", "2.9 s lost", "0.4 s lost", "", "", ""]
+}
+
+test "a tooth that never gets going bogs in the first loam, and the rest has no figures" {
+  tab = visit()
+  carve(tab, Tooth { heights: [7, 0, 0, 0, 0, 0, 0, 0, 0, 0, 0, 0, 0, 0] })
+  choose_throttle(tab, 1)
+  try_out(tab, "Mine")
+  expect summary(tab)[1..]
+    == ["Bogged at 0%, after 5.0 s", "Leads the board", "0 grains on the fender"]
+  expect tab.texts(css(".stretches tbody tr"))
+    == ["Loam Bogged 5.0 s 0% 0%", "Clay", "Gravel", "Loam", "Clay", "Gravel", "Loam"]
+}
+
+test "a trial that ends replaces the open report, and leaves the board open beneath it" {
+  set_time_limit(8m)
+  tab = visit()
+  try_all(tab, ["Scoop"])
+  tab.click("Spike")
+  begin_trial(tab)
+  open_row(tab, 1)
+  wait(30s)
+  expect summary(tab)[0] == "Scoop at throttle 7"
+  wait(1s)
+  expect summary(tab)[0] == "Spike at throttle 7" and tab.count(css("dialog")) == 2
+
+  tab.press("escape")
+  expect tab.texts(css("dialog h2")) == ["Best teeth"]
+  expect rows(tab) == ["1 Scoop Lap in 23.7 s", "2 Spike Lap in 30.6 s"]
+}
+
 test "a report is against its own throttle's leader, even if another has been chosen since" {
   set_time_limit(8m)
   tab = visit()
