@@ -1,7 +1,81 @@
+import random
 import test_tabs { BrowserTab, css, wait }
 import ./helpers { is_riding_alone, throttle, visit }
+import ./viewing { Viewing }
 
 with test_tabs
+
+test "the pointer and the number keys work the throttle" {
+  var page = Viewing(has_gpu: false)
+  page.run(1)
+  expect is_riding_alone(page.tab)
+
+  page.hold(0.25)
+  page.run(20)
+  expect page.tab.is_visible("Throttle 25%") and page.tab.is_visible("Gripping")
+  page.hold(0.95)
+  page.run(15)
+  expect page.tab.is_visible("Throttle 95%") and page.tab.is_visible("Spinning")
+  page.tab.pointer_up()
+  wait(100ms)
+  expect page.tab.is_visible("Throttle 0%")
+
+  page.tab.key_down("3")
+  wait(100ms)
+  expect page.tab.is_visible("Throttle 33%")
+  page.tab.key_up("3")
+  wait(100ms)
+  expect page.tab.is_visible("Throttle 0%")
+}
+
+test "letting go of one key, or of one finger, leaves the throttle to the other" {
+  tab = Viewing(has_gpu: false).tab
+  tab.key_down("3")
+  tab.key_down("9")
+  expect throttle(tab) == "Throttle 100%"
+  tab.key_up("9")
+  expect throttle(tab) == "Throttle 33%"
+  tab.key_up("3")
+
+  tab.finger_down(css("canvas"), 450.0, 380.0)
+  tab.finger_down(css("canvas"), 90.0, 380.0, finger: 2)
+  expect throttle(tab) == "Throttle 10%"
+  tab.finger_up(2)
+  expect throttle(tab) == "Throttle 50%"
+}
+
+// Some ways to hold the throttle. A finger is `x` pixels across a window that's 900 wide.
+table Lever   | key: Str | finger: Int | x: F64 | shown: Str {
+  key_two     | "2"      | 0           | 0.0    | "22%"
+  key_five    | "5"      | 0           | 0.0    | "56%"
+  key_eight   | "8"      | 0           | 0.0    | "89%"
+  left_thumb  | ""       | 1           | 90.0   | "10%"
+  right_thumb | ""       | 2           | 630.0  | "70%"
+}
+
+fn Lever.set(self, tab: BrowserTab, is_down: Bool) {
+  match (@finger > 0, is_down) {
+    (true, true) => tab.finger_down(css("canvas"), @x, 380.0, finger: @finger)
+    (true, false) => tab.finger_up(@finger)
+    (false, true) => tab.key_down(@key)
+    (false, false) => tab.key_up(@key)
+  }
+}
+
+test "with keys and fingers going up and down in any order, the newest that's down rules" {
+  set_time_limit(8m)
+  tab = Viewing(has_gpu: false).tab
+  var rng = random.new(1), down = List<Lever>()
+  for _ in 0..60 {
+    lever = Lever.all[rng.below(Lever.all.size)]
+    lever.set(tab, not down.has(lever))
+    if down.has(lever) { down.retain(it => it != lever) } else { down.push(lever) }
+
+    // A key that repeats hasn't been pressed anew.
+    if down.first_where(it => it.finger == 0) is some(held) { tab.key_repeat(held.key) }
+    expect throttle(tab) == "Throttle {down.last()?.shown else "0%"}"
+  }
+}
 
 const list = "Throttle for the next trial"
 

@@ -1,7 +1,6 @@
 import random
 import shading { Vec2, vec2 }
 import test_tabs { BoundingBox, BrowserTab, css, wait }
-import ./app { shows_record }
 import ./bike { Bike }
 import ./board { Boards, numbered_tooth, report_of }
 import ./camera { Camera }
@@ -241,4 +240,67 @@ test "in any window that's promised, no notice lies on an open board or report" 
   }
 
   expect covered == []
+}
+
+fn tab_with_full_rack() -> BrowserTab {
+  tab = visit()
+  for _ in 0..8 { add_record(tab) }
+  tab
+}
+
+// Whether the record in this place, counting from 1, is wholly inside the rack and the window.
+fn shows_record(tab: BrowserTab, place: Int) -> Bool {
+  selector = css(".rack li:nth-child({place})")
+  if not tab.is_visible(selector) { return false }
+  (card, rack) = (tab.bounding_box(selector), tab.bounding_box(css(".rack")))
+  card.x >= max(rack.x, 0.0) - 1.0
+    and card.x + card.width <= rack.x + rack.width + 1.0
+    and card.y >= rack.y
+    and card.y + card.height <= rack.y + rack.height
+}
+
+test "on a phone, the last record can be scrolled into view" {
+  tab = tab_with_full_rack()
+  tab.resize(390, 800)
+  tab.scroll_by(css(".rack"), -2000.0, 0.0)
+  expect shows_record(tab, 8)
+}
+
+test "in a window of any shape, the wheel reaches the last record, and the keys the first" {
+  set_time_limit(8m)
+  tab = tab_with_full_rack()
+  tab.set_frame_rate(4)
+  for (width, height) in [
+    (1440, 900), (1240, 700), (1100, 700), (640, 800), (360, 700), (1440, 380),
+  ] {
+    tab.resize(width, height)
+    if not shows_record(tab, 8) { tab.scroll_by(css(".rack"), -2000.0, 0.0) }
+    expect shows_record(tab, 8)
+
+    for _ in 0..40 {
+      if not shows_record(tab, 1) { tab.press_in(css(".rack"), "right") }
+    }
+
+    expect shows_record(tab, 1)
+  }
+}
+
+// `point_at` fails if something else would take the pointer there.
+test "in a wide window, the rack takes the pointer just when it has records to scroll to" {
+  set_time_limit(8m)
+  tab = visit()
+  for _ in 0..3 { add_record(tab) }
+  for count in 4..=8 {
+    add_record(tab)
+    expect tab.count(css(".rack li")) == count
+    for width in [1240, 1520, 1540, 1825, 1845, 2130, 2150, 2430, 2450] {
+      tab.resize(width, 800)
+      if shows_record(tab, 1) and shows_record(tab, count) {
+        card = tab.bounding_box(css(".rack li:first-child"))
+        tab.point_at(css("canvas"), card.x + 80.0, card.y + 40.0)
+      } else {
+        tab.point_at(css(".rack"), 80.0, 40.0)
+      }
+    }
+  }
 }

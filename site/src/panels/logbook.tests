@@ -1,10 +1,46 @@
 import random
 import test_tabs { BrowserTab, css, open_blank_tab, wait }
 import ../helpers {
-  hold_nine, is_riding_alone, reload, restart, runs, runs_saying, throttle, visit,
+  bog_down_on_slick, hold_nine, is_riding_alone, reload, restart, runs, runs_saying, throttle,
+  visit,
 }
+import ../viewing { Viewing }
 
 with test_tabs
+
+test "each run leaves its fender on the rack, newest first" {
+  set_time_limit(8m)
+  var page = Viewing(has_gpu: false)
+  expect page.tab.count(css(".rack li")) == 0
+  page.hold(0.95)
+
+  // That's a lap, and enough of the next run to make it mine too.
+  page.run(520)
+  lap = page.twin.world.records[0]
+  expect page.tab.texts(css(".rack strong")) == ["Lap in {lap.seconds.to_fixed(1)} s"]
+  expect page.tab.texts(css(".rack small")) == ["Run 1, {lap.spatter.size} grains"]
+  expect page.tab.count(css(".rack circle")) == lap.spatter.size > 200
+  expect page.tab.is_visible("Run 2: {page.twin.world.run.seconds.to_fixed(1)} s")
+
+  page.tab.pointer_up()
+  restart(page.tab)
+  share = (page.twin.world.share_ridden() * 100).round()
+  expect page.tab.texts(css(".rack strong"))[0] == "Quit at {share.to_fixed(0)}%" and share > 5
+  expect page.tab.count(css(".rack li")) == 2
+}
+
+test "she's told why when a slick bogs down" {
+  set_time_limit(8m)
+  tab = visit()
+  bog_down_on_slick(tab, key: "5")
+  expect tab.has_text(css(".rack strong"), "Bogged at")
+
+  // The record outlasts a reload, but it isn't news any more.
+  records = tab.texts(css(".rack li"))
+  tab.reload()
+  wait(200ms)
+  expect tab.texts(css(".rack li")) == records and not tab.has_text(css("body"), "She bogged down")
+}
 
 test "my lap is still first on the rack after she has ridden alone for five minutes" {
   set_time_limit(8m)
@@ -257,6 +293,15 @@ test "a damaged rack is emptied, the tooth is kept, and the next run is saved" {
 fn pictures_block(tab: BrowserTab) -> Bool {
   tab.attribute(css(".rack li:first-child polygon"), "points") is some(corners)
     and corners.contains("5,3 6,3")
+}
+
+test "choosing the next tooth and then Restart leaves the old tooth with its fender" {
+  tab = visit()
+  wait(2s)
+  tab.click("Slick")
+  wait(500ms)
+  restart(tab)
+  expect runs(tab) == [1] and pictures_block(tab)
 }
 
 test "a record says when its tooth was ridden for less than nine tenths of the run" {
