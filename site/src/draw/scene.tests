@@ -1,6 +1,7 @@
 import shading { Vec2, vec2 }
 import test_tabs { TestColor, css }
 import ../fender
+import ../geometry { pixel_in }
 import ../grain { Soil }
 import ../grains { Grains }
 import ../tooth
@@ -15,8 +16,7 @@ fn Viewing.look(edit self) {
 }
 
 fn Viewing.pixel_of(self, place: Vec2) -> Vec2 {
-  view = @twin.camera.shot(@twin.world.bike, window, 0).camera()
-  (place - view.top_left) / view.size * window
+  pixel_in(@twin.camera.shot(@twin.world.bike, window, 0), window, place)
 }
 
 fn Viewing.color_at(self, place: Vec2) -> TestColor {

@@ -1,12 +1,8 @@
-import shading { vec2 }
-import test_tabs { BoundingBox, BrowserTab, css, wait }
+import test_tabs { BrowserTab, css, wait }
 import ../helpers {
-  begin_trial, bog_down_on_slick, is_riding_alone, phone, restart, ride_alone_with_every_remark,
-  runs, runs_saying, visit,
+  begin_trial, is_riding_alone, phone, restart, ride_alone_with_every_remark, runs, runs_saying,
+  visit,
 }
-import ../outing { Outing }
-import ../tooth
-import ./trials { covers_bike, is_inside, windows }
 
 with test_tabs
 
@@ -235,11 +231,9 @@ test "Space dabs as it's let go, and D's key doesn't dab where it gives another 
   expect runs(tab) == [2, 1] and remarks(tab) == ["Rode alone"]
 }
 
-const phones: [(Int, Int); _] = [(390, 760), (800, 380)]
-
 test "on a phone, a second finger dabs while the first holds the throttle" {
   set_time_limit(8m)
-  (width, height) = each(phones)
+  (width, height) = each((390, 760), (800, 380))
   tab = phone(width, height)
   tab.finger_down(css("canvas"), F64(width) / 3.0, F64(height) * 0.6)
   wait(3s)
@@ -255,54 +249,4 @@ test "on a phone, a second finger dabs while the first holds the throttle" {
   tab.finger_up()
   restart(tab)
   expect remarks(tab) == ["1 dab"]
-}
-
-test "in a window of any shape, all three of a record's remarks can be read" {
-  set_time_limit(8m)
-  tab = visit(has_touch_screen: each(false, true))
-  ride_alone_with_every_remark(tab)
-  for (width, height) in windows[..] + phones {
-    tab.resize(width, height)
-    rack = tab.bounding_box(css(".rack"))
-    boxes = tab.bounding_boxes(css(".remarks span"))
-    others = tab.bounding_boxes(css(".rack :is(.tread, strong, small), .trials, .dab"))
-    expect boxes.size == 3 and is_inside(rack, width, height)
-    for box in boxes {
-      expect box.x >= rack.x and box.x + box.width <= rack.x + rack.width and box.y >= rack.y
-      expect boxes.count(it => it.overlaps(box)) == 1 and others.all(it => not it.overlaps(box))
-    }
-  }
-}
-
-test "in a window of any shape, Dab is a thumb wide, uncovered, and clear of the bike all lap" {
-  set_time_limit(8m)
-  tab = visit(has_touch_screen: each(false, true))
-  for _ in 0..4 { restart(tab) }
-
-  // Mine makes the workbench taller, and bogging down brings up a toast.
-  tab.press_in(css(".carving"), "up")
-  bog_down_on_slick(tab, key: "1")
-
-  shapes = windows[..] + phones
-  var boxes = List<BoundingBox>()
-  for (width, height) in shapes {
-    tab.resize(width, height)
-    box = tab.bounding_box("Dab")
-    expect is_inside(box, width, height) and box.width >= 44.0 and box.height >= 44.0
-    expect is_inside(tab.bounding_box(css(".toasts")), width, height)
-    others = tab.bounding_boxes(css(".panel, .rack, .throttle, .trials, .toasts"))
-    expect others.all(it => not it.overlaps(box))
-    boxes.push(box)
-  }
-
-  for level in [3, 9] {
-    var outing = Outing(tooth.blocks)
-    while outing.world.records.is_empty() {
-      outing.world.dab()
-      for _ in 0..6 { outing.step(F32(level) / 9, false) }
-      for k, (width, height) in shapes {
-        expect not covers_bike(boxes[k], outing, vec2(F32(width), F32(height)))
-      }
-    }
-  }
 }

@@ -1,9 +1,6 @@
 import random
 import test_tabs { BrowserTab, css, open_blank_tab, wait }
-import ../helpers {
-  bog_down_on_slick, hold_nine, is_riding_alone, reload, restart, runs, runs_saying, throttle,
-  visit,
-}
+import ../helpers { bog_down_on_slick, hold_nine, reload, restart, runs, runs_saying, visit }
 import ../viewing { Viewing }
 
 with test_tabs
@@ -388,25 +385,4 @@ test "a rack that was saved before she could dab is as it was, and says nothing 
   reload(tab)
   expect runs(tab) == [5, 4, 3, 6, 2, 1]
   expect tab.texts(css(".rack li")).filter(card => not card.contains("Run 6")) == as_it_was
-}
-
-test "a press on a lone record works the throttle in a wide window, but not in a narrower one" {
-  (width, height, takes_throttle) = each((1280, 720, true), (1200, 700, false), (1024, 768, false))
-  tab = visit()
-  tab.resize(width, height)
-  restart(tab)
-  card = tab.bounding_box(css(".rack li"))
-  (x, y) = (card.width / 2.0, card.height / 2.0)
-
-  // `point_at` fails if something else would take the pointer there.
-  if takes_throttle {
-    tab.point_at(css("canvas"), card.x + x, card.y + y)
-  } else {
-    tab.point_at(css(".rack li"), x, y)
-  }
-
-  tab.pointer_down()
-  wait(200ms)
-  expect is_riding_alone(tab) == not takes_throttle
-  if takes_throttle { expect throttle(tab) == "Throttle 92%" }
 }

@@ -5,7 +5,6 @@ import ../helpers {
   runs, skip, store_boards, tally, visit,
 }
 import ../tooth { Tooth, blocks }
-import ./trials { is_inside, windows }
 
 with test_tabs
 
@@ -562,41 +561,4 @@ test "a key or pointer that's held as the report opens doesn't close it, or stay
   tab.click("Close")
   wait(7s)
   expect is_riding_alone(tab)
-}
-
-// The open dialog fits the window, and can be scrolled down to its last row and back to its top.
-fn expect_all_in_reach(tab: BrowserTab, name: Str, width: Int, height: Int) {
-  sheet = css("dialog[aria-label={name}]")
-  expect is_inside(tab.bounding_box(sheet), width, height)
-  expect not tab.overflows_horizontally(
-    css("dialog[aria-label={name}], dialog[aria-label={name}] > *")
-  )
-
-  tab.scroll_by(sheet, 0.0, 2000.0)
-  last = tab.bounding_boxes(css("dialog[aria-label={name}] tr")).last() else panic("it has rows")
-  expect is_inside(last, width, height)
-  tab.scroll_by(sheet, 0.0, -2000.0)
-  expect is_inside(tab.bounding_box(css("dialog[aria-label={name}] .heading")), width, height)
-}
-
-test "a full board and the widest report can be read in a window of any shape" {
-  set_time_limit(8m)
-  var boards = Boards()
-  for number in 0..8 {
-    steps = [u32(9000 - 1000 * number); 7]
-    report = report_of(numbered_tooth(number), 7, steps[..6], bogged_at: 0.9 - F32(number) / 100)
-    boards.add(Report { ..report, spots: List.filled_by(768, k => k * 1408) })
-  }
-
-  tab = visit(has_touch_screen: each(false, true))
-  store_boards(tab, boards)
-  tab.click("Board")
-  for (width, height) in windows {
-    tab.resize(width, height)
-    expect_all_in_reach(tab, "Board", width, height)
-    open_row(tab, 8)
-    expect column(tab, 5)[0] == "116.7 s gained" and column(tab, 1)[5] == "Gravel Bogged"
-    expect_all_in_reach(tab, "Report", width, height)
-    tab.press("escape")
-  }
 }
