@@ -12,7 +12,7 @@ import ./fender
 import ./fingers
 import ./foot { Foot }
 import ./grains { Grains }
-import ./hand { Hand }
+import ./hand
 import ./panels/dabs { DabButton, is_dab_key }
 import ./panels/gauges { GrainCount, Readings, Throttle }
 import ./panels/logbook { Progress, Records }
@@ -50,7 +50,6 @@ claim never uses World.dab except [Session.dab]
 var screen: HTMLCanvasElement? = none
 var has_gpu: Bool? = none
 
-var hand = Hand()
 var is_close = false
 var starts_over = false
 var wants_dab = false
@@ -86,7 +85,7 @@ task play {
     if replace(edit @wants_dab, false) { session.dab() }
     if trials.under_way is none { session.leave_trial() }
     while unspent >= step_seconds {
-      if session.step(@hand.throttle(), @is_close) is some(found) { trials.finish(found) }
+      if session.step(hand.held_at(), @is_close) is some(found) { trials.finish(found) }
       unspent -= step_seconds
     }
 
@@ -114,7 +113,7 @@ fn begin_trial() {
 fn start_over() { (@starts_over, @wants_dab) = (true, false) }
 
 fn key_down(event: KeyEvent) {
-  if is_dab_key(event) { @wants_dab = true } else { @hand.key_down(event) }
+  if is_dab_key(event) { @wants_dab = true } else { hand.key_down(event) }
 }
 
 fn report(record: Record) {
@@ -127,49 +126,8 @@ fn report(record: Record) {
 }
 
 fn listen() {
-  listen_for_letting_go()
+  hand.listen_for_letting_go()
   fingers.listen_for_taps()
-}
-
-// Whenever the page might not hear a key or pointer come up, it lets go of it. This listens on the
-// window, which hears what happens in a dialog or a notice too.
-fn listen_for_letting_go() {
-  window.on_keyup(event => @hand.key_up(event.code), capture: true)
-  window.on_blur(_ => @hand = Hand())
-  document.on_visibilitychange(_ => @hand = Hand())
-
-  // The browser keeps all input to itself while one of its lists or menus is open.
-  window.on_mousedown(event => if list_of(event) is not none { @hand = Hand() }, capture: true)
-  window.on_keydown(event => let_go_for_key(event), capture: true)
-
-  // A finger that keeps still asks for a menu too, and is told if one opens.
-  window.on_contextmenu(
-    event => if event.pointer_type == "touch" { @hand.release_keys() } else { @hand = Hand() },
-    capture: true,
-  )
-}
-
-fn list_of(event: Event) -> HTMLSelectElement? { event.target?.as<HTMLSelectElement>() }
-
-fn let_go_for_key(event: KeyboardEvent) {
-  // A Mac doesn't report a key that comes up while Command is down.
-  if event.meta_key { @hand.release_keys() }
-
-  list = list_of(event) else return
-  is_arrow = event.key is "ArrowUp" | "ArrowDown"
-  if event.key is " " | "Enter" | "F4" or is_arrow and event.alt_key {
-    @hand = Hand()
-  } else if is_arrow {
-    let_go_if_it_opens(list)
-  }
-}
-
-// An arrow opens a list on a Mac, but not elsewhere. An older browser can't say whether it has.
-action let_go_if_it_opens(list: HTMLSelectElement) {
-  overlap if running
-
-  _ = await Window.next_frame()
-  if list.matches(":open") catch _ { true } { @hand = Hand() }
 }
 
 view Page() {
@@ -212,16 +170,14 @@ view Page() {
   </main>
 }
 
-fn throttle_at(event: PointerEvent) -> F32 { F32(event.x / max(event.width, 1.0)).clamp(0, 1) }
-
 view Trail() {
   <canvas
     role="img"
     aria-label="A mountain biker on a trail of clay, gravel and puddles. Hold the pointer down, or a key from 1 to 9, to work the throttle."
     on.mount={@screen = element}
-    on.pointerdown={if event.button == 0 { @hand.press(:pointer(event.id), throttle_at(event)) }}
-    on.pointermove={@hand.slide(:pointer(event.id), throttle_at(event))}
-    on.pointerup={@hand.release(:pointer(event.id))}
-    on.pointercancel={@hand.release(:pointer(event.id))}
+    on.pointerdown={hand.pointer_down(event)}
+    on.pointermove={hand.pointer_move(event)}
+    on.pointerup={hand.pointer_up(event)}
+    on.pointercancel={hand.pointer_up(event)}
   ></canvas>
 }

@@ -1,6 +1,7 @@
 // The best teeth that have been tried at each throttle.
 import json { Json }
-import ./report { Level, Report }
+import ./level { Level }
+import ./report { Report }
 import ./tooth { Tooth }
 
 const board_size = 8

@@ -1,11 +1,9 @@
 // What a trial found. Times are counted in the world's steps, so that they add up and tie exactly.
 import json { Json }
 import ./fender { Spot }
+import ./level { Level }
 import ./tooth { Tooth }
 import ./trail
-
-// A throttle, by the number of the key that holds it.
-pub type Level = Int where 1 <= it <= 9
 
 // `share` is how much of the lap she had ridden.
 pub type Outcome = lapped | bogged(share: F32)

@@ -2,8 +2,9 @@
 // first visit, so nothing that was ridden before can change its report.
 import ./camera { Camera }
 import ./fender
+import ./level { Level, throttle_of }
 import ./outing { Outing }
-import ./report { Level, Report, Split }
+import ./report { Report, Split }
 import ./tooth { Tooth }
 import ./trail
 
@@ -25,7 +26,7 @@ pub fn Trial.step(edit self, is_close: Bool) -> Report? {
   // A step is measured as it begins, since the last one ends with her back at the trailhead.
   (grains, wheel) = (@outing.world.grains, @outing.world.bike.rear)
   count_step(edit @splits, wheel.hub.x, @outing.is_spinning(), u32(wheel.mud_in_grooves(grains)))
-  @outing.step(F32(@setup.level) / 9, is_close)
+  @outing.step(throttle_of(@setup.level), is_close)
 
   record = try @outing.world.records.first()
   Report {

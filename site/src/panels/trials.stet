@@ -1,6 +1,7 @@
 // The controls for a trial.
 import worker
-import ../report { Level, Report }
+import ../level { Level }
+import ../report { Report }
 import ../trial { Setup, Trial }
 import ./results
 import ./workbench
