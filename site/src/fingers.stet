@@ -1,4 +1,5 @@
-// A browser sends no click for a tap while another finger is down, so the page sends its own.
+// A browser sends no click for a tap while another finger is down, so the page sends its own. A
+// button that acts as the finger comes down needs none, and says so with `data-acts-on-press`.
 import browser
 
 // A finger may lift this many pixels outside the button that it came down on.
@@ -22,9 +23,7 @@ fn press_where_lifted(event: TouchEvent) {
         // A browser that would have sent a click after all now doesn't.
         event.prevent_default()
         button.focus(focus_visible: false)
-
-        // Dab has already acted, as the finger came down.
-        if not button.matches(".dab") { Window.click_match("button", index) }
+        if not button.has_attribute("data-acts-on-press") { Window.click_match("button", index) }
       }
     }
   }

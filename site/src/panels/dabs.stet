@@ -5,14 +5,16 @@ pub fn is_dab_key(event: KeyEvent) -> Bool {
   event.key is "d" | "D" and not (event.repeat or event.ctrl or event.alt or event.meta)
 }
 
-// It acts as it goes down, since a second finger gets no click. So the only clicks that it takes
-// are the keyboard's, which have no count. If it were `disabled`, it would lose the focus.
+// It acts as a pointer goes down, so the only clicks that it takes are the keyboard's, which have
+// no count. Nor has the click that fingers.stet sends for a second finger, so it asks not to get
+// one, or a long touch would dab twice. If it were `disabled`, it would lose the focus.
 pub view DabButton(is_ready: Bool, on.dab) {
   <button
     class="dab primary"
     aria-label="Dab"
     aria-keyshortcuts="D"
     aria-disabled={not is_ready}
+    data-acts-on-press="true"
     on.pointerdown={if event.button == 0 { on.dab() }}
     on.click={if event.click_count == 0 { on.dab() }}
     on.keydown.enter={if event.repeat { event.prevent_default() }}
