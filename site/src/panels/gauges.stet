@@ -3,6 +3,7 @@ import ../bike { top_rim_speed }
 import ../grains { Tally }
 import ../run { Run }
 import ../session { Session }
+import ./wording { percent }
 
 // `speed` is on the throttle's scale, so the gap between the two is what's lost to slip and effort.
 pub data Readings {
@@ -37,8 +38,6 @@ pub fn Readings.of(session: Session) -> Readings {
     share_ridden: outing.world.share_ridden(),
   }
 }
-
-pub fn percent(share: F32) -> Int { (share * 100).round().to_int_clamped(0, 100) }
 
 pub view GrainCount(tally: Tally) {
   <dl class="tally" aria-label="Where the grains are">

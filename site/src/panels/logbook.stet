@@ -1,30 +1,18 @@
 // The latest runs, each with its fender as it was at the end, and a map of the one that's under
 // way.
-import shading { direction }
 import storage
-import ../draw/specks
-import ../fender { Splat, first_angle, inner_radius, last_angle, outer_radius }
-import ../grain { Grain }
 import ../rack { Rack }
 import ../run { Record }
 import ../surface { column_count }
 import ../trail
 import ../world { trailhead }
-import ./gauges { percent }
-import ./workbench { Tread }
+import ./pictures { Fender, Tread }
+import ./wording { run_verdict }
 
 // It has a slot of its own, so that damage to it can't cost her the tooth.
 live saved = storage.slot("rack", Rack(), from_text: Rack.read)
 
 pub fn keep(record: Record) { @saved.change(it => it.add(record)) }
-
-pub fn verdict(record: Record) -> Text {
-  match record.ending {
-    :finished => "Lap in {record.seconds.to_fixed(1)} s"
-    :bogged => "Bogged at {percent(record.share)}%"
-    :abandoned => "Quit at {percent(record.share)}%"
-  }
-}
 
 pub view Records() {
   live entries = @saved.value.entries()
@@ -39,7 +27,7 @@ pub view Records() {
       <li>
         <Fender spatter={record.spatter}/>
         <Tread carved={record.tooth}/>
-        <strong>{verdict(record)}</strong>
+        <strong>{run_verdict(record)}</strong>
         <small>"Run {entry.number}, {record.spatter.size.with_noun("grain", "grains")}"</small>
         <div class="remarks">
           if not record.is_mine { <span>"Rode alone"</span> }
@@ -51,28 +39,6 @@ pub view Records() {
       </li>
     }
   </ol>
-}
-
-// In an SVG, y runs down.
-pub view Fender(spatter: [Splat]) {
-  radius = (inner_radius + outer_radius) / 2
-  (front, back) = (direction(first_angle + 0.06) * radius, direction(last_angle - 0.06) * radius)
-
-  <svg class="fender" viewBox="-70 -72 106 62" aria-hidden="true">
-    <path
-      d="M {front.x} {-front.y} A {radius} {radius} 0 0 0 {back.x} {-back.y}"
-      stroke-width={outer_radius - inner_radius}
-    />
-    for k, splat in spatter key k {
-      (red, green, blue) = bytes_of(splat.grain)
-      <circle cx={splat.at.x} cy={-splat.at.y} r="1.05" fill="rgb({red} {green} {blue})"/>
-    }
-  </svg>
-}
-
-fn bytes_of(grain: Grain) -> (u32, u32, u32) {
-  packed = specks.color_of(grain).opaque().to_packed()
-  (packed & 255, (packed >> 8) & 255, (packed >> 16) & 255)
 }
 
 // The map has one unit for this many columns, and its hills are drawn steeper than they are.

@@ -10,10 +10,10 @@ import ../grain { Soil }
 import ../report { Report, Split }
 import ../trail
 import ../world { steps_per_second }
-import ./gauges { percent }
-import ./logbook { Fender }
-import ./trials { LevelChoice }
-import ./workbench { Tread }
+import ./level_choice { LevelChoice }
+import ./pictures { Fender, Tread }
+import ./wording { percent, trial_time, trial_verdict }
+import ./workbench
 
 // They have a slot of their own, so that damage to them can't cost her the rack or the tooth.
 live saved = storage.slot("boards", Boards())
@@ -42,19 +42,6 @@ pub view Results() {
   }
 }
 
-// A time that's halfway between two tenths is rounded down.
-fn seconds(steps: Int) -> Text {
-  tenths = (steps * 10 + steps_per_second / 2 - 1) / steps_per_second
-  "{tenths / 10}.{tenths % 10} s"
-}
-
-fn verdict(report: Report) -> Text {
-  match report.outcome {
-    :lapped => "Lap in {seconds(report.steps())}"
-    :bogged(share) => "Bogged at {percent(share)}%"
-  }
-}
-
 // It takes the focus, so that a stray Enter can only close what has just opened.
 view Close(on.close) {
   <button class="icon ghost" aria-label="Close" autofocus on.click={on.close()}>
@@ -73,7 +60,7 @@ fn plain_column(field: Str, label: Str) -> data_table.Column {
 }
 
 view Board() {
-  live rows = @saved.value.rows(trials.level)
+  live rows = @saved.value.rows(level_choice.chosen)
   live columns = [
     plain_column("place", "Place"), plain_column("tooth", "Tooth"),
     plain_column("result", "Result"),
@@ -87,7 +74,7 @@ view Board() {
   </div>
   <data_table.Table
     table={@table}
-    label="The best teeth at throttle {trials.level}"
+    label="The best teeth at throttle {level_choice.chosen}"
     empty="No tooth has been tried at this throttle."
     cards={false}
     class="board"
@@ -100,10 +87,10 @@ view Board() {
         "tooth" => <span class="entrant"><Tread carved={report.tooth}/>{name}</span>
         else => <button
           class="row-link plain"
-          aria-label="Report for number {place}, {name}: {verdict(report)}"
+          aria-label="Report for number {place}, {name}: {trial_verdict(report)}"
           on.click={@open_report = report}
         >
-          {verdict(report)}<Icon name={icons.chevron_right}/>
+          {trial_verdict(report)}<Icon name={icons.chevron_right}/>
         </button>
       }
     }
@@ -130,8 +117,8 @@ view TrialReport(report: Report) {
     <div class="verdict">
       <Tread carved={report.tooth}/>
       <strong>
-        {verdict(report)}
-        if report.outcome is :bogged(_) { ", after {seconds(report.steps())}" }
+        {trial_verdict(report)}
+        if report.outcome is :bogged(_) { ", after {trial_time(report.steps())}" }
       </strong>
       <p class="place">
         match @place {
@@ -181,7 +168,7 @@ view Stretches(report: Report, leader: Report?) {
         if report.bogged_in() == line.number { " " <span class="badge danger">"Bogged"</span> }
       } else if report.splits.get(line.number) is some(split) {
         match field {
-          "time" => "{seconds(split.steps)}"
+          "time" => "{trial_time(split.steps)}"
           "spinning" => <Share share={split.spinning()} kind="spinning"/>
           "packed" => if split.packed(report.tooth) is some(share) {
             <Share share={share} kind="packed"/>
@@ -209,10 +196,10 @@ view Share(share: F32, kind: Literal) {
 const widest_gap = 3 * steps_per_second
 
 view Gap(steps: Int) {
-  time = seconds(steps.abs())
+  time = trial_time(steps.abs())
   way: Literal = if steps > 0 { "lost" } else { "gained" }
 
-  if time == seconds(0) { {time} } else { <span class={way}>"{time} {way}"</span> }
+  if time == trial_time(0) { {time} } else { <span class={way}>"{time} {way}"</span> }
   <div class="meter {way}">
     <div style.width="{min(steps.abs() * 100 / widest_gap, 100)}%"></div>
   </div>

@@ -1,21 +1,19 @@
 // The controls for a trial.
 import worker
-import ../level { Level }
 import ../report { Report }
 import ../trial { Setup, Trial }
+import ./level_choice { LevelChoice }
 import ./results
 import ./workbench
 
 const steps_per_slice = 40
 
-// The throttle for the next trial.
-pub var level: Level = 7
-
 pub var under_way: Setup? = none
 var is_skipping = false
 
 pub fn begin() {
-  (@under_way, @is_skipping) = (Setup { tooth: workbench.carved, level: @level }, false)
+  (@under_way, @is_skipping) =
+    (Setup { tooth: workbench.carved, level: level_choice.chosen }, false)
 }
 
 pub fn end() { (@under_way, @is_skipping) = (none, false) }
@@ -64,13 +62,4 @@ pub view TrialControls(on.trial) {
       <button class="small" aria-busy={@is_skipping} on.click={@is_skipping = true}>"Skip"</button>
     }
   </div>
-}
-
-// No option begins with its digit, or riding with that key would choose it too.
-pub view LevelChoice(label: Str) {
-  <select aria-label={label} value={edit @level}>
-    for choice in 1..=9 {
-      <option value={choice}>"Throttle {choice}"</option>
-    }
-  </select>
 }

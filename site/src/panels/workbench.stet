@@ -2,13 +2,11 @@
 import storage
 import ../bench { Bench }
 import ../tooth { Tooth, tallest_knob, tooth_width }
+import ./pictures { floor, height, outline }
 
-// The drawing is measured in grains. It shows this much of each neighbor, and of the casing.
+// The drawing is measured in grains. It shows this much of each neighbor.
 const margin = 5
-const casing = 2
 const width = tooth_width + 2 * margin
-const floor = tallest_knob + 2
-const height = floor + casing
 
 table Pattern | label: Str | tooth: Tooth {
   blocks      | "Block"    | tooth.blocks
@@ -112,22 +110,4 @@ view Carving() {
       r="0.4"
     />
   </svg>
-}
-
-// A small picture of three teeth.
-pub view Tread(carved: Tooth) {
-  <svg class="tread" viewBox="0 0 {3 * tooth_width} {height}" aria-hidden="true">
-    <polygon points={outline(carved, 0, 3 * tooth_width, 0)}/>
-  </svg>
-}
-
-// The corners of the rubber from one sector up to another, moved right by `shift`.
-fn outline(carved: Tooth, first: Int, end: Int, shift: Int) -> Text {
-  var corners = "{first + shift},{height}"
-  for sector in first..end {
-    y = floor - carved.height_at(sector)
-    corners.add(" {sector + shift},{y} {sector + shift + 1},{y}")
-  }
-
-  "{corners} {end + shift},{height}"
 }

@@ -80,9 +80,9 @@ test "only carving changes her own tooth, and she can always go back to it" {
     match errand {
       :raise | :lower => {
         tab.press_in(css(".carving"), if errand == :raise { "up" } else { "down" })
-        height = fitted.heights[cursor] + (if errand == :raise { 1 } else { -1 })
-        if 0 <= height <= 7 {
-          fitted.heights[cursor] = height
+        knob = fitted.heights[cursor] + (if errand == :raise { 1 } else { -1 })
+        if 0 <= knob <= 7 {
+          fitted.heights[cursor] = knob
           own = fitted
         }
       }
