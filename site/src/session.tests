@@ -40,3 +40,43 @@ test "the close-up doesn't pull back as a trial begins or ends" {
     expect outing.camera.shot(outing.world.bike, shading.vec2(190, 150), 0).pixel < 1.1
   }
 }
+
+type Ask = dab | restart | trial | call_off
+
+// After one frame has carried these out: how many runs ended, whether a trial is under way, and the
+// run's dabs.
+fn after_asking(asks: [Ask], is_in_trial: Bool) -> (Size, Bool, Size) {
+  setup = Setup { tooth: blocks, level: 7 }
+  var session = Session(blocks), asked = Orders()
+  if is_in_trial { session.start_over(setup) }
+  _ = session.collect_records()
+  for ask in asks {
+    match ask {
+      :dab => asked.dab()
+      :restart => asked.restart()
+      :trial => asked.begin_trial(setup)
+      :call_off => asked.leave_trial()
+    }
+  }
+
+  session.obey(asked)
+  (session.collect_records().size, session.is_trial(), session.ordinary.world.run.dabs)
+}
+
+test after_asking {
+  [:dab], false                    => (0, false, 1)
+  [:restart, :restart], false      => (1, false, 0)
+  [:dab, :restart], false          => (1, false, 0)
+  [:restart, :dab], false          => (1, false, 1)
+  [:dab, :trial], false            => (1, true, 0)
+  [:trial, :dab], false            => (1, true, 0)
+  [:trial, :restart], false        => (1, false, 0)
+  [:trial, :call_off], false       => (1, false, 0)
+  [:trial, :call_off, :dab], false => (1, false, 1)
+  [:dab], true                     => (0, true, 0)
+  [:dab, :call_off], true          => (0, false, 0)
+  [:call_off, :dab], true          => (0, false, 0)
+  [:restart, :dab], true           => (0, false, 1)
+  [:call_off, :restart], true      => (0, false, 0)
+  [:call_off, :trial], true        => (0, true, 0)
+}

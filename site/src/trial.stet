@@ -11,11 +11,13 @@ import ./trail
 pub data Setup { tooth: Tooth, level: Level }
 
 // The last of the `splits` is for the furthest stretch that the rear hub has reached.
-pub type Trial { setup: Setup, pub readonly outing: Outing, splits: List<Split> = [] }
+pub type Trial { pub readonly setup: Setup, pub readonly outing: Outing, splits: List<Split> = [] }
 
 // A wheel that starts a little turned can end a ride quite differently, so the tooth is centered
 // first. It takes over the camera that was watching her, if there is one.
 pub fn Trial.new(setup: Setup, camera: Camera? = none) -> Trial {
+  claim result.setup == setup
+
   var outing = Outing(setup.tooth.centered())
   if camera is some(watching) { outing.camera = watching }
   Trial { setup, outing }

@@ -1,6 +1,7 @@
 // The latest runs, each with its fender as it was at the end, and a map of the one that's under
 // way.
 import storage
+import widgets/toasts
 import ../rack { Rack }
 import ../run { Record }
 import ../surface { column_count }
@@ -12,7 +13,14 @@ import ./wording { run_verdict }
 // It has a slot of its own, so that damage to it can't cost her the tooth.
 live saved = storage.slot("rack", Rack(), from_text: Rack.read)
 
-pub fn keep(record: Record) { @saved.change(it => it.add(record)) }
+pub fn keep(record: Record) {
+  @saved.change(it => it.add(record))
+  if record.ending == :bogged {
+    toasts.show(
+      "She bogged down, and walked back. Try square edges, or more speed to clear the grooves."
+    )
+  }
+}
 
 pub view Records() {
   live entries = @saved.value.entries()
