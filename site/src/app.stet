@@ -2,12 +2,7 @@
 import icons { Icon }
 import site
 import widgets/toasts
-import ./bike { Bike }
-import ./clogging
-import ./fender
 import ./fingers
-import ./foot { Foot }
-import ./grains { Grains }
 import ./hand
 import ./panels/dabs { DabButton, is_dab_key }
 import ./panels/gauges { GrainCount, Throttle }
@@ -16,32 +11,10 @@ import ./panels/results { Results }
 import ./panels/trials { TrialControls }
 import ./panels/workbench { Workbench }
 import ./ride { Trail }
-import ./session { Session }
-import ./world { World }
+
+part callers
 
 const config = site.Config { wasm: ["site/src/trial"] }
-
-// Grains are only made when a world begins.
-claim never uses Grains.new except [World.new]
-
-// A clod is only ever pulled by these, and each of them claims what force it uses.
-claim never uses Grains.let_go except [
-  clogging.press,
-  clogging.shed,
-  fender.drip,
-  fender.knock_clean,
-]
-
-claim never uses clogging.press except [World.move_mud]
-claim never uses clogging.shed except [World.move_mud]
-
-// The fender is only knocked between runs.
-claim never uses fender.knock_clean except [World.end_run]
-
-// Only her foot pushes off, and only in a dab that the run has counted.
-claim never uses Bike.push_off except [Foot.step]
-claim never uses Foot.dab except [World.dab]
-claim never uses World.dab except [Session.dab]
 
 fn key_down(event: KeyEvent) {
   if is_dab_key(event) { ride.dab() } else { hand.key_down(event) }
