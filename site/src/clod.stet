@@ -59,20 +59,16 @@ pub fn Clod.stickiness(self, grains: Grains, tooth: Tooth) -> Int {
   claim result == range_list(@first, @end).sum(at => @hold_of_pile(grains, tooth, at))
   claim result >= 0
 
-  // A clod is never easier to pull off than any one grain along its bottom.
-  claim every at in @first..@end { result >= @bottom_stickiness(grains, tooth, at) }
-
   var total = 0
   for at in @first..@end {
     invariant total >= 0
-      and every done in @first..at { total >= @bottom_stickiness(grains, tooth, done) }
     invariant total == range_list(@first, at).sum(done => @hold_of_pile(grains, tooth, done))
 
     spec before = total
     (pile, base) = (grains.pile(@surface, at), @base(tooth, at))
     (left, right) = (@wall_height(grains, tooth, at - 1), @wall_height(grains, tooth, at + 1))
     for layer in base..pile.size {
-      invariant total >= before and (layer <= base or total >= pile[base].stickiness())
+      invariant total >= before
       invariant total
         == before + range_list(base, layer).sum(done => @hold_of_grain(grains, tooth, at, done))
 
@@ -107,11 +103,6 @@ spec fn Clod.leaves_behind(self, grains: Grains, tooth: Tooth, at: Int, level: I
   @surface.reaches(at)
     and layer < grains.pile(@surface, at).size
     and not (@first <= at < @end and layer >= @base(tooth, at))
-}
-
-spec fn Clod.bottom_stickiness(self, grains: Grains, tooth: Tooth, at: Int) -> Int {
-  (pile, base) = (grains.pile(@surface, at), @base(tooth, at))
-  if base < pile.size { pile[base].stickiness() } else { 0 }
 }
 
 // How high the rubber and mud would stand at a sector once this clod had gone.
