@@ -53,7 +53,8 @@ fn splat_of(slot: Int, grain: Grain) -> Splat {
 }
 
 // A splat as one number, whose digits are its slot, soil, dampness and mark. It takes a twelfth of
-// the room to save.
+// the room to save, which the boards need for their 72 fenders. The rack has only eight, and was
+// saving Splats before there were Spots. It still does, so that racks in people's browsers open.
 pub type Spot = Int where 0 <= it < slot_count * soils * dampnesses * marks
 
 const soils = Soil.all.size

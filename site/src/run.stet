@@ -30,7 +30,8 @@ pub data Run {
 pub type Ending = finished | bogged | abandoned
 Ending is Json
 
-// What's kept of a run. `share` is how much of the lap she rode, from 0 to 1.
+// What's kept of a run. `share` is how much of the lap she rode, from 0 to 1. fender.Spot says why
+// this saves its fender in a different form from a Report.
 pub data Record {
   ending: Ending,
   seconds: F32,

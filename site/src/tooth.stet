@@ -14,6 +14,8 @@ pub const slick = Tooth { heights: [0; tooth_width] }
 
 pub const blocks = Tooth { heights: [0, 0, 0, 0, 5, 6, 6, 6, 6, 5, 0, 0, 0, 0] }
 
+pub const scoop = Tooth { heights: [0, 0, 0, 1, 2, 3, 4, 5, 6, 7, 7, 0, 0, 0] }
+
 pub fn Tooth.tallest(self) -> KnobHeight { @heights.max() else 0 }
 
 pub fn Tooth.height_at(self, sector: Int) -> KnobHeight { @heights[sector.floor_mod(tooth_width)] }

@@ -1,7 +1,7 @@
 import random
 import ./patch { random_tooth }
 import ./surface { sector_count }
-import ./tooth { blocks, slick }
+import ./tooth { blocks, scoop, slick }
 import ./world { World }
 
 fn is_near(found: [F32], expected: [F32], slack: F32) -> Bool {
@@ -9,7 +9,7 @@ fn is_near(found: [F32], expected: [F32], slack: F32) -> Bool {
     and (every k in 0..found.size { (found[k] - expected[k]).abs() <= slack })
 }
 
-test "Block laps at throttle 7, with the ticket's figures for each stretch" {
+test "Block laps at throttle 7, with its known time, spinning and packing in each stretch" {
   report = unwatched(Setup { tooth: blocks, level: 7 })
   expect report.outcome == :lapped and report.steps() == 1478 and report.spots.size == 330
 
@@ -41,8 +41,6 @@ fn positions(drawn: Tooth) -> List<Tooth> {
     moved
   })
 }
-
-const scoop = Tooth { heights: [0, 0, 0, 1, 2, 3, 4, 5, 6, 7, 7, 0, 0, 0] }
 
 test "Block and Scoop keep their results in all fourteen positions" {
   set_time_limit(4m)

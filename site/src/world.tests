@@ -5,7 +5,7 @@ import ./grain { Grain }
 import ./grains { clay }
 import ./patch { random_tooth }
 import ./surface { sector_count }
-import ./tooth { blocks, slick }
+import ./tooth { blocks, scoop, slick }
 
 fn ride(edit world: World, throttle: F32, seconds: Int) {
   for _ in 0..seconds * 60 { world.step(throttle) }
@@ -241,7 +241,6 @@ test "however a run ends, none of its mud is on the next run's fender" (
 }
 
 test "a scoop grips with its square edge, and is no good back to front" {
-  scoop = Tooth { heights: [0, 0, 0, 1, 2, 3, 4, 5, 6, 7, 7, 0, 0, 0] }
   backward = Tooth { heights: [0, 0, 0, 7, 7, 6, 5, 4, 3, 2, 1, 0, 0, 0] }
   expect mean(seed => ridden(scoop, 0.6, 4, seed).bike.speed())
     > mean(seed => ridden(backward, 0.6, 4, seed).bike.speed()) + 25
@@ -257,7 +256,7 @@ test "a slick bogs down on the clay climb, and she starts again from the trailhe
 test "a slick that's swapped for a scoop before the climb doesn't get the lap to itself" {
   var world = World(1, slick)
   while world.share_ridden() < 0.6 and world.records.is_empty() { world.step(5.0 / 9.0) }
-  world.fit(Tooth { heights: [0, 0, 0, 1, 2, 3, 4, 5, 6, 7, 7, 0, 0, 0] })
+  world.fit(scoop)
   record = ride_to_end(edit world, 5.0 / 9.0)
   expect record.ending == :finished and record.tooth == slick and record.has_mixed_teeth
 }

@@ -19,7 +19,7 @@ fn expect_block_at_seven(tab: BrowserTab) {
   expect tab.texts(css(".stretches th")) == ["Stretch", "Time", "Spinning", "Packed"]
   expect column(tab, 1) == ["Loam", "Clay", "Gravel", "Loam", "Clay", "Gravel", "Loam"]
 
-  // The first is just 1.15 s, which the ticket gives as 1.2.
+  // The first is just 1.15 s, and a time that's halfway is rounded down.
   expect column(tab, 2) == ["1.1 s", "6.0 s", "3.0 s", "2.7 s", "6.1 s", "3.5 s", "2.2 s"]
   expect column(tab, 3) == ["87%", "92%", "63%", "57%", "85%", "40%", "0%"]
   expect column(tab, 4) == ["1%", "10%", "6%", "4%", "10%", "5%", "5%"]

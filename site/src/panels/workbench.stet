@@ -11,7 +11,7 @@ const width = tooth_width + 2 * margin
 table Pattern | label: Str | tooth: Tooth {
   blocks      | "Block"    | tooth.blocks
   spikes      | "Spike"    | Tooth { heights: [0, 0, 0, 0, 0, 3, 7, 7, 3, 0, 0, 0, 0, 0] }
-  scoops      | "Scoop"    | Tooth { heights: [0, 0, 0, 1, 2, 3, 4, 5, 6, 7, 7, 0, 0, 0] }
+  scoops      | "Scoop"    | tooth.scoop
   file        | "File"     | Tooth { heights: [0, 4, 4, 4, 4, 4, 0, 0, 4, 4, 4, 4, 4, 0] }
   slick       | "Slick"    | tooth.slick
 }
