@@ -1,6 +1,6 @@
 import random
 import test_tabs { BrowserTab, css, open_blank_tab, wait }
-import ../helpers { bog_down_on_slick, hold_nine, reload, restart, runs, runs_saying, visit }
+import ../helpers { bog_down_on_slick, hold_nine, reload, restart, runs, runs_saying, tally, visit }
 import ../viewing { Viewing }
 
 with test_tabs
@@ -100,12 +100,12 @@ test "after a reload the rack is the same, and a new run begins with all of the 
   tab = five_runs_each()
   hold_nine(tab, 3s)
   before = rack_shown(tab)
-  expect tab.count(css(".rack circle")) > 400 and tab.texts(css(".tally dd"))[3] != "0"
+  expect tab.count(css(".rack circle")) > 400 and tally(tab)[3] != "0"
 
   reload(tab)
   expect runs(tab) == [5, 4, 3, 2, 10, 9, 8, 7] and rack_shown(tab) == before
   expect tab.has_text(css(".progress p"), "Run 11: ")
-  expect tab.texts(css(".tally dd"))[3..] == ["0", "108,348"]
+  expect tally(tab)[3..] == ["0", "108,348"]
 }
 
 test "a run is mine if I held the throttle for two seconds, and longer than she rode alone" {

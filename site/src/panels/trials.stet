@@ -36,11 +36,11 @@ task skip_to_the_end {
 
 // A worker can't be loaded if the network has gone. This is slower, but still lets the page draw.
 fn ride_in_slices(setup: Setup) -> Report {
-  var ride = Trial(setup)
+  var unseen = Trial(setup)
   loop {
     await sleep(1ms)
     for _ in 0..steps_per_slice {
-      if ride.step(false) is some(report) { return report }
+      if unseen.step(false) is some(report) { return report }
     }
   }
 }
